@@ -1,0 +1,55 @@
+// The nine riders' banners, and how they vote.
+import ./words { Word }
+
+pub const rider_count = 9
+pub const majority = 5
+pub const banner_size = 6
+
+// What each position on a banner is worth, from the letter loved most to the one loathed most.
+pub const points = [3, 2, 1, -1, -2, -3]
+
+pub type Seat = Int where 0 <= it < rider_count
+
+pub data Banner { letters: [u8; banner_size] }
+
+// Reads a banner that's written as its six letters, the best loved first.
+pub fn Banner.new(letters: Str) -> Banner {
+  require letters.size == banner_size
+
+  Banner { letters: [letters[0], letters[1], letters[2], letters[3], letters[4], letters[5]] }
+}
+
+// A letter that isn't on the banner is worth nothing.
+pub fn Banner.worth(self, letter: u8) -> Int {
+  position = @letters.find(letter) else return 0
+  points[position]
+}
+
+// A letter counts each time that it's in the word.
+pub fn Banner.score(self, word: Word) -> Int {
+  @worth(word[0]) + @worth(word[1]) + @worth(word[2]) + @worth(word[3])
+}
+
+pub fn Banner.votes_aye(self, law: Word, word: Word) -> Bool { @score(word) > @score(law) }
+
+pub data House { banners: List<Banner> } where banners.size == rider_count
+
+// Reads nine banners that have spaces between them.
+pub fn House.new(banners: Str) -> House {
+  House { banners: banners.words().list().map(letters => Banner(letters)) }
+}
+
+pub fn House.ayes(self, law: Word, word: Word) -> Int {
+  @banners.count(banner => banner.votes_aye(law, word))
+}
+
+pub fn House.carries(self, law: Word, word: Word) -> Bool {
+  claim result == (@banners.count(banner => banner.score(word) > banner.score(law)) >= 5)
+
+  @ayes(law, word) >= majority
+}
+
+// The house never carries a change and then carries its repeal.
+pub proof fn no_instant_repeal(house: House, law: Word, word: Word) {
+  claim not (house.carries(law, word) and house.carries(word, law))
+}
