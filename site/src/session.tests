@@ -1,0 +1,22 @@
+import ./fixtures { alchemists, lead_to_gold }
+
+test "a session allots its shortest chain and the spare motions" {
+  session = lead_to_gold()
+  expect session.chain == ["LEAD", "LOAD", "GOAD", "GOLD"]
+  expect (session.fewest_motions(), session.allotted) == (3, 5)
+}
+
+test "there's no session for a goal that someone wants" {
+  expect shortest_chain(alchemists, "LEAD", "GOAL") is not none
+  expect Session.of(alchemists, "LEAD", "GOAL", 2) is none
+  expect Session.of(alchemists, "LEAD", "LEAD", 2) is none
+}
+
+test "there's no session for a goal that can't be reached" {
+  expect Session.of(House("LEAGOX ".repeat(9)), "LEAD", "GOLD", 2) is none
+}
+
+expect not is_winning_chain(alchemists, [], "LEAD", "GOLD")
+expect not is_winning_chain(alchemists, ["LEAD", "GOAD", "GOLD"], "LEAD", "GOLD")
+expect not is_winning_chain(alchemists, ["LEAD", "HEAD", "HELD", "HOLD", "GOLD"], "LEAD", "GOLD")
+expect not is_winning_chain(alchemists, ["LEAD", "LOAD", "GOAD"], "LEAD", "GOLD")
