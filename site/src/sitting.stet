@@ -1,0 +1,108 @@
+// A sitting is one attempt at a session: the motions that have been put, and where they've led.
+import ./house { Banner, House }
+import ./session { Session, shortest_chain }
+import ./words { Word }
+
+// A motion to change `law` into `word`.
+pub data Motion { law: Word, word: Word }
+
+pub type Outcome = undecided | won | lost
+
+pub type Sitting { pub readonly session: Session, pub readonly motions: List<Motion> }
+  claim @motions.size <= @session.allotted
+  // Each motion was a built-in word, one letter away from the law as it then stood.
+  claim every motion in @motions { words.is_amendment(motion.law, motion.word) }
+  claim if @motions.size > 0 { @motions[0].law == @session.start }
+  claim every i in 1..@motions.size {
+    @motions[i].law == law_after(@session.house, @motions[i - 1])
+  }
+
+fn law_after(house: House, motion: Motion) -> Word {
+  if house.carries(motion.law, motion.word) { motion.word } else { motion.law }
+}
+
+pub fn Sitting.new(session: Session) -> Sitting {
+  claim result.law() == session.start and result.outcome() == :undecided
+
+  Sitting { session, motions: [] }
+}
+
+pub fn Sitting.law(self) -> Word {
+  latest = @motions.last() else return @session.start
+  law_after(@session.house, latest)
+}
+
+pub fn Sitting.motions_left(self) -> Int { @session.allotted - @motions.size }
+
+pub fn Sitting.outcome(self) -> Outcome {
+  if @law() == @session.goal { :won } else if @motions_left() == 0 { :lost } else { :undecided }
+}
+
+// Puts `word` to the vote, which uses a motion whether or not it carries. Returns false if the
+// motion is out of order.
+pub fn Sitting.propose(edit self, word: Word) -> Bool {
+  spec law = old @law()
+  spec gainers =
+    (old @session).house.banners.count(banner => banner.score(word) > banner.score(law))
+  claim result == (old @outcome() == :undecided and words.is_amendment(law, word))
+  claim if result {
+    @law() == (if gainers >= 5 { word } else { law })
+  }
+
+  claim if result { @motions_left() == old @motions_left() - 1 } else { identical(self, old self) }
+  claim identical(@session, old @session)
+
+  if @outcome() != :undecided or not words.is_amendment(@law(), word) { return false }
+  @motions.push(Motion { law: @law(), word })
+  true
+}
+
+// Strikes the latest motion from the record, if there is one.
+pub fn Sitting.take_back(edit self) { _ = @motions.pop() }
+
+// Returns each law that has been in force, beginning with the session's own.
+pub fn Sitting.laws(self) -> List<Word> {
+  carried = @motions.filter(motion => @session.house.carries(motion.law, motion.word))
+  [@session.start] + carried.map(motion => motion.word)
+}
+
+// Returns the next word of a shortest chain to the goal, if there are enough motions left for one.
+pub fn Sitting.best_word(self) -> Word? {
+  chain = try shortest_chain(@session.house, @law(), @session.goal)
+  if chain.size - 1 > @motions_left() { return none }
+  chain.get(1)
+}
+
+// Returns how many motions have to be taken back before the sitting can be won.
+pub fn Sitting.motions_astray(self) -> Int {
+  var earlier = copy self
+  while earlier.outcome() != :won and earlier.best_word() is none { earlier.take_back() }
+  @motions.size - earlier.motions.size
+}
+
+// However well it's chosen, no single motion wins a session.
+pub proof fn no_shortcut(sitting: Sitting) {
+  claim if sitting.outcome() == :won { sitting.motions.size >= 2 }
+}
+
+// No one majority can do the job: whatever chain of laws leads to the goal, each rider votes
+// against at least one step of it.
+pub proof fn everyone_is_outvoted(session: Session, laws: [Word]) {
+  require laws.size > 0 and laws[0] == session.start and laws[laws.size - 1] == session.goal
+  claim every banner in session.house.banners { objects_by(banner, laws, laws.size - 1) }
+
+  prove every banner in session.house.banners { objects_by(banner, laws, laws.size - 1) } by {
+    objects_or_gains(banner, laws, laws.size - 1)
+  }
+}
+
+spec fn objects_by(banner: Banner, laws: [Word], step: Int) -> Bool {
+  any i in 1..laws.size { i <= step and not banner.votes_aye(laws[i - 1], laws[i]) }
+}
+
+proof fn objects_or_gains(banner: Banner, laws: [Word], step: Int) {
+  require 0 <= step < laws.size
+  claim objects_by(banner, laws, step) or banner.score(laws[step]) >= banner.score(laws[0])
+
+  if step > 0 { objects_or_gains(banner, laws, step - 1) }
+}
