@@ -1,0 +1,81 @@
+// Makes up new sessions. It picks a chain of words, and then alters the banners at random until the
+// house would follow that chain to a word that nobody wants. `Session.of` has the last say.
+import random { Rng }
+import ./house { Banner, House, banner_size, majority, rider_count }
+import ./ladder
+import ./session { Session }
+import ./words { Word }
+
+// Most chains get their house within half as many alterations, and some never would.
+const max_alterations = 3000
+
+// The same seed always gives the same session.
+pub fn snap_session(seed: Int, spare: u8) -> Session {
+  var rng = random.new(seed)
+  loop {
+    chain = random_chain(edit rng) else continue
+    elected = elect(edit rng, chain) else continue
+    return Session.of(elected, chain[0], chain[chain.size - 1], spare) else continue
+  }
+}
+
+// Returns a shortest chain of four to six steps, if the word that it starts from has one.
+fn random_chain(edit rng: Rng) -> List<Word>? {
+  start = try rng.choice(words.all.filter(makes_a_good_law))
+  reach = ladder.explore(start, (_, _) => true)
+  steps = 4 + rng.below(3)
+  chains = reach.words().filter(makes_a_good_law).filter_map(goal => reach.chain_to(goal))
+  rng.choice(chains.filter(chain => chain.size == steps + 1))
+}
+
+// A plural will do along the way, but it's a dull thing to campaign for.
+fn makes_a_good_law(word: Word) -> Bool { not word.ends_with("S") }
+
+// Climbs toward a house that suits `chain`. An alteration that does no harm is kept too, which
+// gets the search across level ground.
+pub fn elect(edit rng: Rng, chain: [Word]) -> House? {
+  var best = House { banners: List.filled_by(rider_count, _ => random_banner(edit rng)) }
+  var least = shortfall(best, chain)
+  for _ in 0..max_alterations {
+    var altered = copy best
+    letter = random_letter(edit rng, if rng.chance(0.6) { chain } else { words.all })
+    sew(edit altered.banners[rng.below(rider_count)], rng.below(banner_size), letter)
+    missing = shortfall(altered, chain)
+    if missing == 0 { return altered }
+    if missing <= least { (best, least) = (altered, missing) }
+  }
+
+  none
+}
+
+// Adds the votes that the chain's steps lack to the points by which riders like its goal too well.
+fn shortfall(candidate: House, chain: [Word]) -> Int {
+  (start, goal) = (chain[0], chain[chain.size - 1])
+  var total = candidate.banners.sum(banner => max(0, banner.score(goal) - banner.score(start) + 1))
+  for i in 1..chain.size {
+    total += max(0, majority - candidate.ayes(chain[i - 1], chain[i]))
+  }
+
+  total
+}
+
+// A letter that's on the banner already changes places, so that it's never there twice.
+fn sew(edit banner: Banner, position: Int, letter: u8) {
+  if banner.letters.find(letter) is some(other) { banner.letters[other] = banner.letters[position] }
+  banner.letters[position] = letter
+}
+
+fn random_banner(edit rng: Rng) -> Banner {
+  var letters = ""
+  while letters.size < banner_size {
+    letter = random_letter(edit rng, words.all)
+    if not letters.has(letter) { letters.push(letter) }
+  }
+
+  Banner(letters)
+}
+
+// Drawing from words makes common letters common on banners too.
+fn random_letter(edit rng: Rng, source: [Word]) -> u8 {
+  source[rng.below(source.size)][rng.below(words.word_size)]
+}
