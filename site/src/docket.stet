@@ -1,0 +1,40 @@
+// Every session has a number. The first twelve are written out, and the rest are made from theirs.
+import time
+import ./election
+import ./house { House }
+import ./session { Session }
+import ./words { Word }
+
+// There's room for a date, such as 20270108.
+pub type Number = Int where 1 <= it <= 99_999_999
+
+const spare_motions = 3
+
+// These houses came from `election.elect`. They were picked so that later ones have more dead ends.
+pub table Bill | title: Str         | start: Word | goal: Word | banners: Str {
+  leisure      | "The Leisure Bill" | "WORK"      | "PLAY"     | "KIFCOD ILOPKA OPCNGI PCOENA OYCKAE MCKLPO WAPSOY XCHOYP AORPIC"
+  alchemy      | "The Alchemy Bill" | "LEAD"      | "GOLD"     | "LMOKGD RPAEGD BSDLAO NAGRSD XDGAYO YLOFGS DAMOEL WULAOY ADTOLE"
+  cellar       | "The Cellar Bill"  | "MILK"      | "WINE"     | "MLIWGK CWKLIE KNLMIA CSNEKW MWDKON KWMIEL KBNMYS LIWSEK EKOQIW"
+  hearth       | "The Hearth Bill"  | "COLD"      | "WARM"     | "CWEDOR LAMHCR SODLWC WLAERM OIWLDA CRKODW DOWEML CRODLW LDREOM"
+  truce        | "The Truce Bill"   | "HATE"      | "LOVE"     | "TSLHMV PDOTUL TLPOVA DROTEL PVADYO OHIVLD VHCDON DEOTRL ADMGPE"
+  stable       | "The Stable Bill"  | "FOAL"      | "MARE"     | "OMWAKN FEMAOR OLRMAF ATOREF GAFOMH FJARML UCMAEI OMDLRA FRUEMO"
+  coinage      | "The Coinage Bill" | "HEAD"      | "TAIL"     | "ELTHIR ATHEIL PANHLU LDHETV HILTAU LHAETI AEOLHG RDALHK LDIPST"
+  highway      | "The Highway Bill" | "WALK"      | "RIDE"     | "RKDWEI NMELBI BLSARD AEGLRB OIBLRE AOELBM LBEAUV PHMAEB LIEWVR"
+  crown        | "The Crown Bill"   | "KING"      | "PAWN"     | "SDAHPN GLPWNS STPGNA KNAWGE RGPNAS NASLBW MIBPKL OSPINW KLANSU"
+  schools      | "The Schools Bill" | "FOOL"      | "SAGE"     | "AOGLSP ELASGP LPDCOS LOSDFA OEJSPL BPALYS GLPEAT OSHMAL LPRSOG"
+  postal       | "The Postal Bill"  | "SLOW"      | "FAST"     | "LSIOCY OUCSWD ASOTFC OTIACS ORTAIE CSAWIF LSWCTO LFHSOT CTOSEA"
+  budget       | "The Budget Bill"  | "POOR"      | "RICH"     | "PKTORE IOTCLR EIOLRC OHSEPL FREODC FROELA GLROSC CDLHEI RPCOIE"
+}
+
+pub fn session_for(number: Number) -> Session {
+  bill = Bill.all.get(number - 1) else return election.snap_session(number, spare_motions)
+  Session.of(House(bill.banners), bill.start, bill.goal, spare_motions)
+    else panic("each bill's house is tested")
+}
+
+pub fn title_for(number: Number) -> Text { Bill.all.get(number - 1)?.title else "A Snap Session" }
+
+// Everyone gets the same session on the same date.
+pub fn number_on(date: time.Date) -> Number? {
+  Number.of(Int(date.year) * 10_000 + Int(date.month) * 100 + date.day)
+}
