@@ -1,0 +1,11 @@
+// Turns the game's facts into words.
+import ./house { Banner }
+
+pub fn signed(number: Int) -> Text {
+  if number > 0 { "+{number}" } else if number < 0 { "−{-number}" } else { "0" }
+}
+
+pub fn tastes(banner: Banner) -> Text {
+  letters = banner.letters.map(letter => "{Char(letter)}")
+  "loves {letters[..3].join(", ")} and loathes {letters[3..].reversed().join(", ")}"
+}
