@@ -21,3 +21,7 @@
 }
 
 body { background: #f8f1de; color: var(--ink) }
+
+@media (prefers-reduced-motion: reduce) {
+  * { animation: none !important; transition: none !important }
+}

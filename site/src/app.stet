@@ -1,11 +1,8 @@
-import ./docket
-import ./field { Field }
+import ./chamber { Chamber }
 
 view Page() {
-  live session = docket.session_for(1)
-
   <div class="page light">
     <header class="masthead"><h1>"Amendments " <i>"on"</i> " Horseback"</h1></header>
-    <main><Field house={@session.house}/></main>
+    <Chamber number={1}/>
   </div>
 }

@@ -49,6 +49,12 @@ pub fn House.carries(self, law: Word, word: Word) -> Bool {
   @ayes(law, word) >= majority
 }
 
+pub fn House.lovers(self, letter: u8) -> Int { @banners.count(banner => banner.worth(letter) > 0) }
+
+pub fn House.loathers(self, letter: u8) -> Int {
+  @banners.count(banner => banner.worth(letter) < 0)
+}
+
 // The house never carries a change and then carries its repeal.
 pub proof fn no_instant_repeal(house: House, law: Word, word: Word) {
   claim not (house.carries(law, word) and house.carries(word, law))

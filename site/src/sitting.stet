@@ -6,6 +6,14 @@ import ./words { Word }
 // A motion to change `law` into `word`.
 pub data Motion { law: Word, word: Word }
 
+pub data Swap { struck: u8, inserted: u8 }
+
+// Returns none unless the motion changes just one letter.
+pub fn Motion.swap(self) -> Swap? {
+  place = try words.changed_place(@law, @word)
+  Swap { struck: @law[place], inserted: @word[place] }
+}
+
 pub type Outcome = undecided | won | lost
 
 pub type Sitting { pub readonly session: Session, pub readonly motions: List<Motion> }

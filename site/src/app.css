@@ -1,0 +1,18 @@
+/* The page is as wide as it can be while the field and the Speaker still fit in the window. */
+.page {
+  --gutter: 18px;
+  max-width: max(1040px, (100dvh - 176px) * 960 / 680 + 474px);
+  margin-inline: auto;
+  padding: 0 var(--gutter) 14px;
+  background: none;
+  color: var(--ink);
+}
+
+.masthead { display: flex; flex-wrap: wrap; align-items: center; justify-content: space-between; gap: 0 16px; min-height: 64px }
+h1 { margin: 0; font-size: clamp(1.4rem, 5vw, 2rem); letter-spacing: 0 }
+h1 i { color: var(--madder); font-weight: 400 }
+
+@media (max-width: 940px) {
+  .page { --gutter: 8px; max-width: 680px; padding-block: 6px 0 }
+  .masthead { justify-content: center }
+}

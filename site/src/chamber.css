@@ -1,0 +1,35 @@
+.chamber { display: grid; grid-template-columns: minmax(0, 1fr) 420px; gap: 18px; align-items: start }
+
+/* The banners stay in sight beside a long list of words. */
+.floor { position: sticky; top: 8px; box-shadow: 0 4px 18px #54402f40 }
+.papers { display: grid; gap: 12px; min-width: 0 }
+
+.speaker {
+  display: flex;
+  align-items: center;
+  gap: 14px;
+  min-height: 96px;
+  padding: 8px 18px;
+  background: var(--ink);
+  color: var(--linen);
+  outline: none;
+}
+
+.speaker p { display: grid; flex: 1; margin: 0; line-height: 1.3 }
+.speaker strong { color: var(--paper); font-size: 1.3em }
+.speaker .primary { flex: none; min-height: 46px; background: var(--gold); color: var(--ink); font-weight: 700 }
+.speaker .primary:focus-visible { outline: 2px solid var(--paper); outline-offset: 2px }
+
+.tools { display: flex; flex-wrap: wrap; gap: 6px }
+.tools button { flex: auto; padding-inline: 8px }
+
+@media (max-width: 940px) {
+  .chamber { display: flex; flex-direction: column; align-items: stretch; gap: 10px }
+  .floor { display: contents }
+  .tapestry, .speaker { margin-inline: calc(-1 * var(--gutter)) }
+  .speaker { position: sticky; bottom: 0; order: 1; gap: 8px; padding: 8px 10px; font-size: 0.85rem }
+}
+
+@media (max-width: 500px) and (min-height: 620px) {
+  .tapestry { position: sticky; top: 0; z-index: 1 }
+}

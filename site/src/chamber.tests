@@ -1,0 +1,61 @@
+import test_tabs { css, open_tab, wait }
+import ./steps { allowance, detail, headline, law, put, text_of, work_to_play }
+
+with test_tabs
+
+test "the desk offers each amendment under its letter, with who loves and loathes what" {
+  tab = open_tab("/")
+  expect text_of(tab, ".aim") == "The law reads WORK. You want PLAY."
+  expect text_of(tab, "[aria-label='Letter 1'] .word") == "CORK FORK PORK"
+  expect text_of(tab, "[aria-label='Letter 4'] .word") == "WORD WORE WORM WORN"
+  expect text_of(tab, ".offer small") == "♥5 ♥1 ♥3 ♥0 ♥0 ♥1 ♥0"
+  expect text_of(tab, ".loathers") == "loathed by 0 loathed by 4 loathed by 0 loathed by 2"
+  expect tab.is_disabled("Call the vote")
+}
+
+test "a carried motion changes the law, once the riders have arrived" {
+  tab = open_tab("/")
+  tab.click("PORK")
+  tab.click("CORK")
+  expect headline(tab) == "Shall WORK become CORK?" and detail(tab).contains("rate C above W")
+  tab.double_click("Call the vote")
+  expect law(tab) == "WORK" and tab.is_disabled("PORK")
+  wait(5s)
+  expect headline(tab) == "Carried, 5–4. The law now reads CORK."
+  expect law(tab) == "CORK" and allowance(tab) == "9 motions left"
+  expect tab.count(css(".allowance .shoe")) == 10 and tab.count(css(".spent")) == 1
+}
+
+test "a defeated motion is spent, and can't be wasted twice" {
+  tab = open_tab("/")
+  put(tab, "PORK")
+
+  // Three riders love P, but Drogo loves W more.
+  expect headline(tab) == "Defeated, 2–7. The law still reads WORK."
+  expect law(tab) == "WORK" and allowance(tab) == "9 motions left"
+  expect tab.is_disabled("PORK") and text_of(tab, ".defeated small") == "2–7"
+}
+
+test "WORK can be turned into PLAY" {
+  tab = open_tab("/")
+  put(tab, work_to_play)
+  expect text_of(tab, ".matched") == "P L A Y" and detail(tab).starts_with("You’ve won!")
+  expect tab.count(css(".offer")) == 0
+}
+
+test "the session is lost when the motions run out" {
+  tab = open_tab("/")
+  put(tab, "PORK FORK WORD WORM CORK COOK COOP CLOP PLOP PLOY")
+  expect detail(tab).starts_with("That was your last motion") and tab.count(css(".offer")) == 0
+  expect text_of(tab, ".matched") == "P L Y"
+}
+
+test "starting again calls off a vote that's under way" {
+  tab = open_tab("/")
+  put(tab, "PORK")
+  tab.click("CORK")
+  tab.click("Call the vote")
+  tab.click("Start again")
+  wait(5s)
+  expect law(tab) == "WORK" and allowance(tab) == "10 motions left"
+}

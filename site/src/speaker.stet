@@ -1,0 +1,48 @@
+// What the Speaker tells the player.
+import ./scene { Scene }
+import ./sitting { Motion, Sitting }
+import ./wording { tally }
+
+pub data Ruling { headline: Text, detail: Text }
+
+pub fn ruling(sitting: Sitting, scene: Scene) -> Ruling {
+  match scene {
+    :assembled => Ruling {
+      headline: "Turn {sitting.law()} into {sitting.session.goal}, one letter at a time.",
+      detail: "Choose a word. A rider votes aye only if it scores higher on their banner, and five ayes carry it.",
+    }
+    :drafted(motion) => question(motion)
+    :dividing(motion) => Ruling {
+      headline: "Division! Clear the field!",
+      detail: "Those for {motion.word} ride to the right, and those against to the left.",
+    }
+    :divided(motion) => verdict(sitting, motion)
+  }
+}
+
+fn question(motion: Motion) -> Ruling {
+  swap = motion.swap() else panic("only an amendment can be drafted")
+  Ruling {
+    headline: "Shall {motion.law} become {motion.word}?",
+    detail: "Read the banners: you need five riders who rate {Char(swap.inserted)} above {Char(swap.struck)}. "
+      + "A letter that isn’t on a banner counts 0.",
+  }
+}
+
+fn verdict(sitting: Sitting, motion: Motion) -> Ruling {
+  session = sitting.session
+  is_carried = session.house.carries(motion.law, motion.word)
+  count = tally(session.house, motion)
+  Ruling {
+    headline: if is_carried {
+      "Carried, {count}. The law now reads {motion.word}."
+    } else {
+      "Defeated, {count}. The law still reads {motion.law}."
+    },
+    detail: match sitting.outcome() {
+      :won => "You’ve won! And every one of the nine liked {session.start} better."
+      :lost => "That was your last motion, and the house rides home without {session.goal}."
+      :undecided => "Choose your next word."
+    },
+  }
+}

@@ -1,0 +1,19 @@
+// Steps that the page tests share.
+import test_tabs { BrowserTab, css, wait }
+
+pub const work_to_play = "CORK COOK COOP CLOP PLOP PLOY PLAY"
+
+// Proposes each word in turn, and waits for its vote.
+pub fn put(tab: BrowserTab, proposals: Str) {
+  for word in proposals.words() {
+    tab.click(word)
+    tab.click("Call the vote")
+    wait(2s)
+  }
+}
+
+pub fn text_of(tab: BrowserTab, selector: Str) -> Text { tab.texts(css(selector)).join(" ") }
+pub fn law(tab: BrowserTab) -> Text { tab.texts(css(".tile")).join("") }
+pub fn headline(tab: BrowserTab) -> Text { text_of(tab, ".speaker strong") }
+pub fn detail(tab: BrowserTab) -> Text { text_of(tab, ".speaker p span") }
+pub fn allowance(tab: BrowserTab) -> Text { text_of(tab, ".allowance") }
