@@ -1,7 +1,7 @@
 /* The page is as wide as it can be while the field and the Speaker still fit in the window. */
 .page {
   --gutter: 18px;
-  max-width: max(1040px, (100dvh - 176px) * 960 / 680 + 474px);
+  max-width: max(1040px, (100dvh - 176px) * 960 / 688 + 474px);
   margin-inline: auto;
   padding: 0 var(--gutter) 14px;
   background: none;

@@ -6,3 +6,11 @@
 .loathed { color: var(--paper) }
 .initial { font-size: 23px; font-weight: 700 }
 .points { font-size: 13px }
+
+.letter rect { fill: transparent; transition: fill 0.25s }
+.consulted .letter:not(.inserted, .struck) { opacity: 0.35 }
+.inserted { color: var(--ink) }
+.inserted rect { fill: var(--gold) }
+.struck { color: #fff }
+.struck rect { fill: var(--madder) }
+.stroke { stroke: currentColor; stroke-width: 1.5 }

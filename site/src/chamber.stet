@@ -7,8 +7,6 @@ import ./sitting { Motion, Sitting }
 import ./speaker
 import ./words { Word }
 
-const division_time = 1600ms
-
 pub view Chamber(number: docket.Number) {
   live session = docket.session_for(number)
   var sitting = Sitting(@session)
@@ -27,7 +25,7 @@ pub view Chamber(number: docket.Number) {
 
     motion = copy (@scene.draft() else return)
     @business = :dividing(motion)
-    await sleep(division_time)
+    await sleep(field.division_time)
     _ = @sitting.propose(motion.word)
     @business = none
   }
@@ -40,7 +38,13 @@ pub view Chamber(number: docket.Number) {
 
   <main class="chamber">
     <div class="floor">
-      <div class="tapestry"><Field house={@session.house}/></div>
+      <div class="tapestry">
+        <Field
+          house={@session.house}
+          scene={@scene}
+          inscription={speaker.inscription(@sitting, @scene)}
+        />
+      </div>
       <div class="speaker" tabindex="-1">
         <p role="status"><strong>{@ruling.headline}</strong> <span>{@ruling.detail}</span></p>
         if @sitting.outcome() == :undecided {

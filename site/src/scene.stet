@@ -7,17 +7,23 @@ pub type Scene =
   | dividing(Motion)  // The riders are on their way to vote.
   | divided(Motion)
 
-pub fn Scene.motion(self) -> Motion? {
-  match self {
-    :assembled => none
-    :drafted(motion) | :dividing(motion) | :divided(motion) => motion
-  }
-}
-
 // The motion that's been chosen, but not yet counted.
 pub fn Scene.draft(self) -> Motion? {
   match self {
     :drafted(motion) | :dividing(motion) => motion
     :assembled | :divided(_) => none
   }
+}
+
+// The motion on which the riders have taken sides.
+pub fn Scene.division(self) -> Motion? {
+  match self {
+    :dividing(motion) | :divided(motion) => motion
+    :assembled | :drafted(_) => none
+  }
+}
+
+// The motion whose count is known.
+pub fn Scene.counted(self) -> Motion? {
+  if self is :dividing(_) { none } else { @division() }
 }

@@ -1,7 +1,7 @@
 // The tapestry that the riders are sewn on.
 
 pub const width = 960
-pub const height = 680
+pub const height = 688
 
 pub view Cloth() {
   <defs>

@@ -46,3 +46,14 @@ fn verdict(sitting: Sitting, motion: Motion) -> Ruling {
     },
   }
 }
+
+// The line that's sewn along the top of the tapestry.
+pub fn inscription(sitting: Sitting, scene: Scene) -> Text {
+  match scene {
+    :assembled => "HERE THE LAW READS {sitting.law()}"
+    :drafted(motion) => "HERE THEY PONDER {motion.word}"
+    :dividing(_) => "HERE THE HOUSE DIVIDES"
+    :divided(motion) if motion.word == sitting.law() => "HERE {motion.word} IS MADE LAW"
+    :divided(motion) => "HERE {motion.word} IS THROWN OUT"
+  }
+}
