@@ -20,7 +20,10 @@
   --font-heading: var(--font-sans);
 }
 
-body { background: #f8f1de; color: var(--ink) }
+html, body { background: #f8f1de; color: var(--ink) }
+
+:where(button:not(.primary, .ghost), .button) { border: 1px solid var(--rule); background: var(--paper); color: var(--ink) }
+:where(button:enabled, .button):hover { border-color: var(--ink) }
 
 @media (prefers-reduced-motion: reduce) {
   * { animation: none !important; transition: none !important }

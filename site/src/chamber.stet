@@ -2,6 +2,7 @@
 import ./desk { Desk }
 import ./docket
 import ./field { Field }
+import ./minutes { Minutes }
 import ./scene { Scene }
 import ./sitting { Motion, Sitting }
 import ./speaker
@@ -16,23 +17,41 @@ pub view Chamber(number: docket.Number) {
   live scene: Scene =
     @business else @sitting.motions.last().map(motion => Scene.divided(motion)) else :assembled
   live is_dividing = @scene is :dividing(_)
+  live has_begun = not @sitting.motions.is_empty()
+  live hint = @sitting.best_word()
   live ruling = speaker.ruling(@sitting, @scene)
 
   fn choose(word: Word) { @business = :drafted(Motion { law: @sitting.law(), word }) }
 
-  action call_vote() {
+  fn call_vote() {
+    if @scene is :drafted(motion) { divide(motion, is_binding: true) }
+  }
+
+  fn try_direct_jump() { divide(Motion { law: @session.start, word: @session.goal }) }
+
+  action divide(motion: Motion, is_binding: Bool = false) {
     skip if running
 
-    motion = copy (@scene.draft() else return)
     @business = :dividing(motion)
     await sleep(field.division_time)
-    _ = @sitting.propose(motion.word)
+    if is_binding { _ = @sitting.propose(motion.word) }
+    @business = if is_binding { none } else { :polled(motion) }
+  }
+
+  fn give_hint() { choose(@hint else return) }
+
+  fn drop_business() {
+    divide.stop()
     @business = none
   }
 
+  fn take_back() {
+    drop_business()
+    @sitting.take_back()
+  }
+
   fn start_again() {
-    call_vote.stop()
-    @business = none
+    drop_business()
     @sitting = Sitting(@session)
   }
 
@@ -55,17 +74,26 @@ pub view Chamber(number: docket.Number) {
       </div>
     </div>
     <div class="papers">
+      <div class="tools">
+        <button disabled={@hint is none or @is_dividing} on.click={give_hint()}>"Hint"</button>
+        <button disabled={not @has_begun or @is_dividing} on.click={take_back()}>
+          "Take back"
+        </button>
+        <button disabled={not @has_begun} on.click={start_again()}>"Start again"</button>
+      </div>
       <Desk
         sitting={@sitting}
         draft={@scene.draft()}
         is_locked={@is_dividing}
         on.choose={choose(value)}
       />
-      <div class="tools">
-        <button disabled={@sitting.motions.is_empty()} on.click={start_again()}>
-          "Start again"
+      if @has_begun {
+        <Minutes sitting={@sitting}/>
+      } else {
+        <button disabled={@is_dividing or @scene is :polled(_)} on.click={try_direct_jump()}>
+          "Why not just ask for {@session.goal}?"
         </button>
-      </div>
+      }
     </div>
   </main>
 }

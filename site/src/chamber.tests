@@ -59,3 +59,54 @@ test "starting again calls off a vote that's under way" {
   wait(5s)
   expect law(tab) == "WORK" and allowance(tab) == "10 motions left"
 }
+
+test "the direct jump loses, and costs nothing" {
+  tab = open_tab("/")
+  tab.click("Why not just ask for PLAY?")
+  wait(2s)
+  expect headline(tab) == "Straight from WORK to PLAY? Defeated, 0–9."
+  expect text_of(tab, ".side") == "NOES 9 AYES 0"
+  expect law(tab) == "WORK" and allowance(tab) == "10 motions left"
+  expect tab.is_disabled("Call the vote")
+}
+
+test "the minutes say who voted for each motion" {
+  tab = open_tab("/")
+  put(tab, "PORK CORK")
+  expect text_of(tab, ".entry b, .entry .aye, .entry .result")
+    == "PORK W E defeated 2–7 CORK W E H S A carried 5–4"
+}
+
+test "the Speaker says how many motions to take back, and that's enough" {
+  tab = open_tab("/")
+  put(tab, "PORK FORK WORD")
+  expect detail(tab) == "Choose your next word."
+  put(tab, "WORM CORK")
+  expect detail(tab) == "PLAY is now out of reach. Take back 2 motions, or start again."
+  expect tab.is_disabled("Hint")
+  tab.click("Take back")
+  tab.click("Take back")
+  put(tab, work_to_play)
+  expect detail(tab).starts_with("You’ve won!")
+}
+
+test "taking back drops a word that was drafted for the later law" {
+  tab = open_tab("/")
+  put(tab, "CORK")
+  tab.click("COOK")
+  tab.click("Take back")
+  expect law(tab) == "WORK" and tab.is_disabled("Call the vote")
+}
+
+test "hints lead all the way to the goal" {
+  tab = open_tab("/")
+  for word in work_to_play.words() {
+    tab.click("Hint")
+    expect tab.attribute(word, "aria-pressed") == "true"
+    tab.click("Call the vote")
+    expect tab.is_disabled("Hint") and tab.is_disabled("Take back")
+    wait(2s)
+  }
+
+  expect law(tab) == "PLAY"
+}

@@ -22,7 +22,7 @@ test "a drafted word picks out its new letter and the old one on each banner" {
 fn riders_on_the_right(tab: BrowserTab) -> List<Text> {
   middle = tab.bounding_box(css(".ayes .tint")).x
   Rider.all
-    .filter(rider => tab.bounding_box(css("[aria-label^={rider.called}]")).x > middle)
+    .filter(rider => tab.bounding_box(css(".member[aria-label^={rider.called}]")).x > middle)
     .map(rider => Text(rider.called))
 }
 

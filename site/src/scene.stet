@@ -6,19 +6,20 @@ pub type Scene =
   | drafted(Motion)   // The player has chosen a word, and may still change their mind.
   | dividing(Motion)  // The riders are on their way to vote.
   | divided(Motion)
+  | polled(Motion)  // The direct jump has been tried, in a straw poll that binds nobody.
 
 // The motion that's been chosen, but not yet counted.
 pub fn Scene.draft(self) -> Motion? {
   match self {
     :drafted(motion) | :dividing(motion) => motion
-    :assembled | :divided(_) => none
+    :assembled | :divided(_) | :polled(_) => none
   }
 }
 
 // The motion on which the riders have taken sides.
 pub fn Scene.division(self) -> Motion? {
   match self {
-    :dividing(motion) | :divided(motion) => motion
+    :dividing(motion) | :divided(motion) | :polled(motion) => motion
     :assembled | :drafted(_) => none
   }
 }

@@ -17,6 +17,10 @@ pub fn ruling(sitting: Sitting, scene: Scene) -> Ruling {
       detail: "Those for {motion.word} ride to the right, and those against to the left.",
     }
     :divided(motion) => verdict(sitting, motion)
+    :polled(motion) => Ruling {
+      headline: "Straight from {motion.law} to {motion.word}? Defeated, {tally(sitting.session.house, motion)}.",
+      detail: "Nobody wants it, so you’ll have to go the long way round. That straw poll cost you no motion.",
+    }
   }
 }
 
@@ -42,9 +46,15 @@ fn verdict(sitting: Sitting, motion: Motion) -> Ruling {
     detail: match sitting.outcome() {
       :won => "You’ve won! And every one of the nine liked {session.start} better."
       :lost => "That was your last motion, and the house rides home without {session.goal}."
-      :undecided => "Choose your next word."
+      :undecided => outlook(sitting)
     },
   }
+}
+
+fn outlook(sitting: Sitting) -> Text {
+  astray = sitting.motions_astray()
+  if astray == 0 { return "Choose your next word." }
+  "{sitting.session.goal} is now out of reach. Take back {astray.with_noun("motion", "motions")}, or start again."
 }
 
 // The line that's sewn along the top of the tapestry.
@@ -55,5 +65,6 @@ pub fn inscription(sitting: Sitting, scene: Scene) -> Text {
     :dividing(_) => "HERE THE HOUSE DIVIDES"
     :divided(motion) if motion.word == sitting.law() => "HERE {motion.word} IS MADE LAW"
     :divided(motion) => "HERE {motion.word} IS THROWN OUT"
+    :polled(motion) => "HERE NOBODY WANTS {motion.word}"
   }
 }
