@@ -1,0 +1,76 @@
+// The state of the session that's being played, and all that the player can do to it.
+import storage
+import ./docket
+import ./field
+import ./progress { Progress }
+import ./scene { Scene }
+import ./sitting { Motion }
+import ./words { Word }
+
+// The slot's key is read once, so a view that has a game needs `number` as its own key.
+pub helper game(number: docket.Number) {
+  live saved =
+    storage.slot(progress.storage_key(number), Progress {}, on.outside_change: drop_business())
+
+  var business: Scene? = none
+
+  pub live session = docket.session_for(number)
+  pub live sitting = @saved.value.sitting(@session)
+  pub live seals = @saved.value.seals(@session)
+  pub live hint = @sitting.best_word()
+  pub live has_begun = not @sitting.motions.is_empty()
+  pub live can_start_again = @has_begun or @saved.value.was_helped
+
+  // While there's no new business, the riders stay where the latest vote left them.
+  pub live scene: Scene =
+    @business else @sitting.motions.last().map(motion => Scene.divided(motion)) else :assembled
+
+  pub live is_dividing = @scene is :dividing(_)
+
+  pub fn choose(word: Word) { @business = :drafted(Motion { law: @sitting.law(), word }) }
+
+  pub action call_vote() {
+    skip if running
+
+    :drafted(motion) = copy @scene else return
+    await divide(motion)
+    current = copy @session
+    @saved.change(it => it.propose(current, motion.word))
+    @business = none
+  }
+
+  pub action try_direct_jump() {
+    skip if running
+
+    motion = Motion { law: @session.start, word: @session.goal }
+    await divide(motion)
+    @business = :polled(motion)
+  }
+
+  pub fn give_hint() {
+    choose(@hint else return)
+    @saved.change(it => it.was_helped = true)
+  }
+
+  pub fn take_back() {
+    drop_business()
+    current = copy @session
+    @saved.change(it => it.take_back(current))
+  }
+
+  pub fn start_again() {
+    drop_business()
+    @saved.change(it => it.start_again())
+  }
+
+  fn divide(motion: Motion) {
+    @business = :dividing(motion)
+    await sleep(field.division_time)
+  }
+
+  fn drop_business() {
+    call_vote.stop()
+    try_direct_jump.stop()
+    @business = none
+  }
+}
