@@ -4,6 +4,8 @@ import ./docket
 import ./field { Field }
 import ./game { game }
 import ./minutes { Minutes }
+import ./reckoning { Reckoning }
+import ./seals { Awards }
 import ./speaker
 
 pub view Chamber(number: docket.Number) {
@@ -61,6 +63,10 @@ view Papers(play: game) {
       is_locked={play.is_dividing}
       on.choose={play.choose(value)}
     />
+    if play.sitting.outcome() == :won {
+      <Awards earned={play.seals}/>
+      <Reckoning sitting={play.sitting}/>
+    }
     if play.has_begun {
       <Minutes sitting={play.sitting}/>
     } else {

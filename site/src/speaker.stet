@@ -63,6 +63,7 @@ pub fn inscription(sitting: Sitting, scene: Scene) -> Text {
     :assembled => "HERE THE LAW READS {sitting.law()}"
     :drafted(motion) => "HERE THEY PONDER {motion.word}"
     :dividing(_) => "HERE THE HOUSE DIVIDES"
+    :divided(_) if sitting.outcome() == :won => "HERE ALL NINE ARE OUTWITTED"
     :divided(motion) if motion.word == sitting.law() => "HERE {motion.word} IS MADE LAW"
     :divided(motion) => "HERE {motion.word} IS THROWN OUT"
     :polled(motion) => "HERE NOBODY WANTS {motion.word}"

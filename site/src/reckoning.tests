@@ -1,0 +1,35 @@
+import test_tabs { css, open_tab }
+import ./steps { put, text_of, work_to_play }
+
+with test_tabs
+
+test "the reckoning follows each rider's score through the laws that passed" {
+  tab = open_tab("/")
+  put(tab, "PORK {work_to_play}")
+  expect text_of(tab, "td:nth-child(1)") == "Odo Maud Wulf Edith Hugh Sybil Drogo Agnes Piers"
+  expect text_of(tab, "td:nth-child(2)") == "+1 −1 +3 +1 +2 −2 +1 −1 +3"
+  expect text_of(tab, "td:nth-child(4)") == "0 −2 +2 0 0 −3 0 −5 +2"
+
+  // This is Odo's trail. He voted for CLOP, PLOP and PLAY.
+  trail = "svg[aria-label='+1, 0, −2, −5, −3, −2, −2, 0']"
+  ends = [1, 3, 7].map(step => tab.attribute(css("{trail} line:nth-of-type({step})"), "y2") else "")
+  expect ends == ["4", "24", "4"]
+  expect tab.count(css("{trail} .climb")) == 3
+}
+
+test "help costs a seal, even after a reload, and a fresh start can earn all three" {
+  tab = open_tab("/")
+  if each(true, false) {
+    tab.click("Hint")
+  } else {
+    put(tab, "PORK")
+    tab.click("Take back")
+  }
+
+  tab.reload()
+  put(tab, work_to_play)
+  expect text_of(tab, ".awards b") == "Enacted Swift Not unaided"
+  tab.click("Start again")
+  put(tab, work_to_play)
+  expect tab.count(css(".awards .earned")) == 3
+}
