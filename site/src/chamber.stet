@@ -18,6 +18,7 @@ pub view Chamber(number: docket.Number) {
           house={@play.session.house}
           scene={@play.scene}
           inscription={speaker.inscription(@play.sitting, @play.scene)}
+          is_won={@play.sitting.outcome() == :won}
         />
       </div>
       <Speaker play={@play}/>

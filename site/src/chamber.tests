@@ -40,14 +40,15 @@ test "WORK can be turned into PLAY" {
   tab = open_tab("/")
   put(tab, work_to_play)
   expect text_of(tab, ".matched") == "P L A Y" and detail(tab).starts_with("You’ve won!")
-  expect tab.count(css(".offer")) == 0
+  expect text_of(tab, ".aim") == "WORK became PLAY in 7 motions."
+  expect tab.count(css(".offer")) == 0 and tab.count(css(".startled")) == 9
 }
 
 test "the session is lost when the motions run out" {
   tab = open_tab("/")
   put(tab, "PORK FORK WORD WORM CORK COOK COOP CLOP PLOP PLOY")
   expect detail(tab).starts_with("That was your last motion") and tab.count(css(".offer")) == 0
-  expect text_of(tab, ".matched") == "P L Y"
+  expect text_of(tab, ".matched") == "P L Y" and tab.count(css(".startled")) == 0
 }
 
 test "starting again calls off a vote that's under way" {

@@ -6,9 +6,7 @@ import ./words { Place, Word, word_size }
 pub view Desk(sitting: Sitting, draft: Motion?, is_locked: Bool, on.choose: Word) {
   <section id="desk" class="desk" aria-label="Amendments" tabindex="-1">
     <header>
-      <p class="aim">
-        "The law reads " <b>{sitting.law()}</b> ". You want " <b>{sitting.session.goal}</b> "."
-      </p>
+      <Aim sitting={sitting}/>
       <Allowance left={sitting.motions_left()} allotted={sitting.session.allotted}/>
     </header>
     <div class="places">
@@ -35,6 +33,19 @@ pub view Desk(sitting: Sitting, draft: Motion?, is_locked: Bool, on.choose: Word
       <p class="legend">"♥ counts the riders who love the new letter."</p>
     }
   </section>
+}
+
+view Aim(sitting: Sitting) {
+  <p class="aim">
+    if sitting.outcome() == :won {
+      <b>{sitting.session.start}</b>
+      " became "
+      <b>{sitting.law()}</b>
+      " in {sitting.motions.size} motions."
+    } else {
+      "The law reads " <b>{sitting.law()}</b> ". You want " <b>{sitting.session.goal}</b> "."
+    }
+  </p>
 }
 
 // There's a horseshoe for each motion.

@@ -19,3 +19,8 @@ text { text-anchor: middle; fill: currentColor; font-weight: 700 }
 .turf { fill: none; stroke: var(--sage); stroke-width: 2; stroke-linecap: round; opacity: 0.6 }
 .left-behind { opacity: 0 }
 .caption { font-size: 16px }
+
+.startled .mount { animation: rear 0.9s ease-in-out calc(-1 * var(--offbeat)) 2 }
+.alarm { color: var(--madder); font-size: 26px }
+
+@keyframes rear { 50% { transform: translateY(-7px) rotate(-16deg) } }

@@ -11,7 +11,7 @@ import ./wording { signed }
 // Even the slowest horse has arrived by then.
 pub const division_time = 1600ms
 
-pub view Field(house: House, scene: Scene, inscription: Str) {
+pub view Field(house: House, scene: Scene, inscription: Str, is_won: Bool) {
   live votes = scene.division()
     .map(motion => house.banners.map(banner => banner.votes_aye(motion.law, motion.word)))
   live ayes = scene.counted().map(motion => house.ayes(motion.law, motion.word))
@@ -38,8 +38,9 @@ pub view Field(house: House, scene: Scene, inscription: Str) {
       } else {
         formation.resting_x(seat)
       }
-      <Member seat={seat} banner={banner} scene={scene} x={x}/>
+      <Member seat={seat} banner={banner} scene={scene} x={x} is_startled={is_won}/>
     }
+    if is_won { <scenery.Confetti/> }
   </svg>
 }
 
@@ -51,7 +52,7 @@ view Side(name: Str, label_x: Int, count: Int?) {
 }
 
 // A CSS transition carries the rider to `x`, and the horse's legs move for as long as that takes.
-view Member(seat: Seat, banner: Banner, scene: Scene, x: Int) {
+view Member(seat: Seat, banner: Banner, scene: Scene, x: Int, is_startled: Bool) {
   live rider = cast.rider_in(seat)
   live ride_time = division_time - 60ms * (1 + seat * 4 % rider_count)
   var last_x = x
@@ -71,6 +72,7 @@ view Member(seat: Seat, banner: Banner, scene: Scene, x: Int) {
 
   <g
     class="member"
+    class.startled={is_startled}
     role="img"
     aria-label="{@rider.called} {wording.tastes(banner)}"
     style.transform="translate({x}px, {formation.ground_y(seat)}px)"
@@ -86,6 +88,11 @@ view Member(seat: Seat, banner: Banner, scene: Scene, x: Int) {
       <Horse rider={@rider} is_galloping={@is_galloping}/>
     </g>
     <g transform="translate(0 -162)"><Flag banner={banner} swap={scene.draft()?.swap()}/></g>
+    if is_startled {
+      <text class="alarm" x={if @faces_left { 44 } else { -44 }} y="-70">
+        "?!"
+      </text>
+    }
     <text class="caption" y="16">
       {@rider.called}
       if scene.counted() is some(motion) {

@@ -13,3 +13,10 @@
 .canvas { fill: var(--paper) }
 .doorway { fill: var(--ink) }
 .trunk { fill: none; stroke: #8a5537; stroke-width: 5; stroke-linecap: round }
+
+.confetti { fill: var(--gold) }
+.confetti > :nth-child(3n) { fill: var(--madder) }
+.confetti > :nth-child(4n) { fill: var(--woad) }
+.confetti path { animation: flutter 2.4s ease-in }
+
+@keyframes flutter { to { transform: translate(40px, 740px) rotate(620deg) } }

@@ -64,3 +64,14 @@ view Tree() {
     />
   }
 }
+
+// The odd multipliers scatter the scraps without any random numbers.
+pub view Confetti() {
+  <g class="confetti">
+    for i in 0..70 {
+      <g transform="translate({i * 277 % width} -20)">
+        <path d="M-7 -8 H7 L0 10 Z" style.animation-delay="{i * 389 % 1500}ms"/>
+      </g>
+    }
+  </g>
+}
