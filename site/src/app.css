@@ -11,6 +11,8 @@
 .masthead { display: flex; flex-wrap: wrap; align-items: center; justify-content: space-between; gap: 0 16px; min-height: 64px }
 h1 { margin: 0; font-size: clamp(1.4rem, 5vw, 2rem); letter-spacing: 0 }
 h1 i { color: var(--madder); font-weight: 400 }
+.session { margin: 0; color: var(--faded); font-size: 1.1rem; font-style: italic }
+nav { display: flex }
 
 @media (max-width: 940px) {
   .page { --gutter: 8px; max-width: 680px; padding-block: 6px 0 }

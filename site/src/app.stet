@@ -1,8 +1,31 @@
+import icons { Icon }
+import router
+import site
 import ./chamber { Chamber }
+import ./docket { Number }
+import ./order_paper { OrderPaper }
+
+const config = site.Config { base: "./" }
+
+type Paper = order_paper
+
+live number: Number = Number.of(router.query("session")?.to_int() else 1) else 1
+var open_paper: Paper? = none
 
 view Page() {
   <div class="page light">
-    <header class="masthead"><h1>"Amendments " <i>"on"</i> " Horseback"</h1></header>
-    <Chamber number={1}/>
+    <header class="masthead">
+      <h1>"Amendments " <i>"on"</i> " Horseback"</h1>
+      <p class="session">"No. {@number} · {docket.title_for(@number)}"</p>
+      <nav>
+        <button class="ghost" on.click={@open_paper = :order_paper}>
+          <Icon name={icons.scroll_text}/>"Sessions"
+        </button>
+      </nav>
+    </header>
+    <Chamber number={@number} key={@number}/>
+    if @open_paper == :order_paper {
+      <OrderPaper current={@number} on.close={@open_paper = none}/>
+    }
   </div>
 }

@@ -4,6 +4,7 @@ import ./docket
 import ./field { Field }
 import ./game { game }
 import ./minutes { Minutes }
+import ./order_paper { open_session }
 import ./reckoning { Reckoning }
 import ./seals { Awards }
 import ./speaker
@@ -21,13 +22,13 @@ pub view Chamber(number: docket.Number) {
           is_won={@play.sitting.outcome() == :won}
         />
       </div>
-      <Speaker play={@play}/>
+      <Speaker play={@play} number={number}/>
     </div>
     <Papers play={@play}/>
   </main>
 }
 
-view Speaker(play: game) {
+view Speaker(play: game, number: docket.Number) {
   live ruling = speaker.ruling(play.sitting, play.scene)
 
   <div class="speaker" tabindex="-1">
@@ -40,7 +41,10 @@ view Speaker(play: game) {
       >
         "Call the vote"
       </button>
-      :won | :lost => <button class="primary" on.click={play.start_again()}>"Try again"</button>
+      :won => <button class="primary" on.click={open_session(docket.after(number))}>
+        "Next session"
+      </button>
+      :lost => <button class="primary" on.click={play.start_again()}>"Try again"</button>
     }
   </div>
 }

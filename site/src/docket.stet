@@ -34,6 +34,8 @@ pub fn session_for(number: Number) -> Session {
 
 pub fn title_for(number: Number) -> Text { Bill.all.get(number - 1)?.title else "A Snap Session" }
 
+pub fn after(number: Number) -> Number { Number.of(number + 1) else 1 }
+
 // Everyone gets the same session on the same date.
 pub fn number_on(date: time.Date) -> Number? {
   Number.of(Int(date.year) * 10_000 + Int(date.month) * 100 + date.day)

@@ -35,7 +35,7 @@ pub helper game(number: docket.Number) {
     :drafted(motion) = copy @scene else return
     await divide(motion)
     current = copy @session
-    @saved.change(it => it.propose(current, motion.word))
+    @saved.change(it => it.propose(current, motion))
     @business = none
   }
 

@@ -2,7 +2,7 @@
 // get the sitting back, so nothing in storage can bend the rules.
 import json { Json }
 import ./session { Session }
-import ./sitting { Sitting }
+import ./sitting { Motion, Sitting }
 import ./words { Word }
 
 pub table Seal | label: Str | condition: Str {
@@ -39,10 +39,10 @@ pub fn Progress.seals(self, session: Session) -> List<Seal> {
   })
 }
 
-pub fn Progress.propose(edit self, session: Session, word: Word) {
+// A vote takes a while, so the motion lapses if the law has changed since it was put.
+pub fn Progress.propose(edit self, session: Session, motion: Motion) {
   var sitting = @sitting(session)
-  _ = sitting.propose(word)
-  @keep(sitting)
+  if sitting.law() == motion.law and sitting.propose(motion.word) { @keep(sitting) }
 }
 
 pub fn Progress.take_back(edit self, session: Session) {

@@ -12,10 +12,16 @@ expect seals_for(["LOAD", "GOAD", "GOLD"], was_helped: true) == [:enacted, :swif
 test "the best result outlasts a worse one and a fresh start" {
   session = lead_to_gold()
   var progress = Progress { proposals: ["LOAD", "GOAD"] }
-  progress.propose(session, "GOLD")
+  progress.propose(session, Motion { law: "GOAD", word: "GOLD" })
   progress.take_back(session)
-  progress.propose(session, "GOLD")
+  progress.propose(session, Motion { law: "GOAD", word: "GOLD" })
   expect progress.seals(session) == [:enacted, :swift]
   progress.start_again()
   expect progress == Progress { most_seals: 3 }
+}
+
+test "a motion lapses if the law has changed since it was put" {
+  var progress = Progress {}
+  progress.propose(lead_to_gold(), Motion { law: "READ", word: "HEAD" })
+  expect progress == Progress {}
 }

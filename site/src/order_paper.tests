@@ -1,0 +1,56 @@
+import test_tabs { css, open_tab, wait }
+import time
+import ./steps { allowance, law, put, text_of, work_to_play }
+
+with test_tabs
+
+test "a win leads on to the next session, and its seals go on the order paper" {
+  tab = open_tab("/")
+  put(tab, "PORK {work_to_play}")
+  tab.click("Next session")
+  expect text_of(tab, ".session") == "No. 2 · The Alchemy Bill"
+  expect law(tab) == "LEAD" and allowance(tab) == "6 motions left"
+  tab.click("Sessions")
+  expect tab.count(css(".bill:first-child .earned")) == 2 and tab.count(css(".earned")) == 2
+  expect text_of(tab, ".bill[aria-current=true] b") == "LEAD → GOLD"
+}
+
+test "a vote that's left in the middle is counted in its own session" {
+  tab = open_tab("/")
+  put(tab, "CORK")
+  tab.click("COOK")
+  tab.click("Call the vote")
+  tab.click("Sessions")
+  tab.click(css(".bill:last-child"))
+  wait(5s)
+  expect law(tab) == "POOR" and allowance(tab) == "10 motions left"
+  tab.back()
+  expect law(tab) == "COOK" and allowance(tab) == "8 motions left"
+}
+
+test "a friend gets the same snap session from its address, and can win it" {
+  tab = open_tab("/")
+  tab.click("Sessions")
+  tab.click("A snap session at random")
+  friend = open_tab(tab.address(), browser: "phone")
+  expect text_of(friend, ".session").ends_with("A Snap Session")
+  expect text_of(friend, ".aim, .initial") == text_of(tab, ".aim, .initial")
+  while friend.is_enabled("Hint") {
+    friend.click("Hint")
+    friend.click("Call the vote")
+    wait(2s)
+  }
+
+  expect friend.is_visible("Next session")
+}
+
+test "today's session is numbered by the date" {
+  tab = open_tab("/")
+  tab.click("Sessions")
+  tab.click("Today’s snap session")
+  expect tab.address() == "/?session={time.date(Clock.now())}".replace("-", "")
+}
+
+test "an address that names no session opens the first" {
+  expect law(open_tab("/?session={each("0", "-3", "horse", "", "100000000")}")) == "WORK"
+}
