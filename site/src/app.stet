@@ -3,11 +3,12 @@ import router
 import site
 import ./chamber { Chamber }
 import ./docket { Number }
+import ./guide { Guide }
 import ./order_paper { OrderPaper }
 
 const config = site.Config { base: "./" }
 
-type Paper = order_paper
+type Paper = order_paper | guide
 
 live number: Number = Number.of(router.query("session")?.to_int() else 1) else 1
 var open_paper: Paper? = none
@@ -21,11 +22,15 @@ view Page() {
         <button class="ghost" on.click={@open_paper = :order_paper}>
           <Icon name={icons.scroll_text}/>"Sessions"
         </button>
+        <button class="ghost" on.click={@open_paper = :guide}>
+          <Icon name={icons.book_open}/>"How to play"
+        </button>
       </nav>
     </header>
     <Chamber number={@number} key={@number}/>
     if @open_paper == :order_paper {
       <OrderPaper current={@number} on.close={@open_paper = none}/>
     }
+    if @open_paper == :guide { <Guide on.close={@open_paper = none}/> }
   </div>
 }

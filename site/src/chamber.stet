@@ -31,7 +31,7 @@ pub view Chamber(number: docket.Number) {
 view Speaker(play: game, number: docket.Number) {
   live ruling = speaker.ruling(play.sitting, play.scene)
 
-  <div class="speaker" tabindex="-1">
+  <div id="speaker" class="speaker" tabindex="-1">
     <p role="status"><strong>{@ruling.headline}</strong> " " <span>{@ruling.detail}</span></p>
     match play.sitting.outcome() {
       :undecided => <button

@@ -30,7 +30,11 @@ pub view Desk(sitting: Sitting, draft: Motion?, is_locked: Bool, on.choose: Word
       }
     </div>
     if sitting.outcome() == :undecided {
-      <p class="legend">"♥ counts the riders who love the new letter."</p>
+      <p class="legend">
+        "♥ counts the riders who love the new letter."
+        <br/>
+        "Press a word to weigh it, and again to call the vote."
+      </p>
     }
   </section>
 }

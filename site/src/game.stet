@@ -27,7 +27,10 @@ pub helper game(number: docket.Number) {
 
   pub live is_dividing = @scene is :dividing(_)
 
-  pub fn choose(word: Word) { @business = :drafted(Motion { law: @sitting.law(), word }) }
+  // Choosing a word a second time calls its vote, which saves a trip across the page.
+  pub fn choose(word: Word) {
+    if @scene.draft()?.word == word { call_vote() } else { draft(word) }
+  }
 
   pub action call_vote() {
     skip if running
@@ -37,6 +40,9 @@ pub helper game(number: docket.Number) {
     current = copy @session
     @saved.change(it => it.propose(current, motion))
     @business = none
+
+    // The button that had the focus is now gone or disabled.
+    Window.focus(if @sitting.outcome() == :undecided { "desk" } else { "speaker" })
   }
 
   pub action try_direct_jump() {
@@ -48,7 +54,7 @@ pub helper game(number: docket.Number) {
   }
 
   pub fn give_hint() {
-    choose(@hint else return)
+    draft(@hint else return)
     @saved.change(it => it.was_helped = true)
   }
 
@@ -62,6 +68,8 @@ pub helper game(number: docket.Number) {
     drop_business()
     @saved.change(it => it.start_again())
   }
+
+  fn draft(word: Word) { @business = :drafted(Motion { law: @sitting.law(), word }) }
 
   fn divide(motion: Motion) {
     @business = :dividing(motion)

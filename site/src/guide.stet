@@ -1,0 +1,39 @@
+// Explains how to play, with a worked example.
+import ./banner { Flag }
+import ./house { Banner }
+import ./scroll { Scroll }
+import ./sitting { Swap }
+import ./wording { signed }
+
+const example = Banner("OPCNGW")
+
+pub view Guide(on.close) {
+  <Scroll title="How to play" on.close={on.close()}>
+    <p>
+      "The law is one word, and you want another. All nine riders would vote that down, so you have to get there by steps, with a different majority for each."
+    </p>
+    <ol>
+      <li><b>"Choose a word"</b> " that differs from the law by one letter."</li>
+      <li>
+        <b>"Read the banners."</b>
+        " Loved letters are above, loathed ones are below, and the rest count 0. A word scores the sum of its letters."
+      </li>
+      <li>
+        <b>"Call the vote."</b>
+        " A rider votes aye only for a strictly higher score, and five ayes carry it. Carried or not, it uses a motion. Pressing your chosen word again calls the vote too."
+      </li>
+    </ol>
+    <figure>
+      <svg viewBox="-76 -4 152 72" aria-hidden="true">
+        <Flag banner={example} swap={Swap { struck: 'W', inserted: 'C' }}/>
+      </svg>
+      <figcaption>
+        "WORK scores {signed(example.score("WORK"))} here, and CORK scores {signed(example.score("CORK"))}, so that’s an aye. "
+        "WORD only ties at {signed(example.score("WORD"))}, so that’s a no."
+      </figcaption>
+    </figure>
+    <p>
+      "Your votes come from riders who love the new letter or loathe the old one. Every session can be won, but some motions that carry lead nowhere."
+    </p>
+  </Scroll>
+}

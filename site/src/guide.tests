@@ -1,0 +1,25 @@
+import test_tabs { css, open_tab, wait }
+import ./steps { law, text_of }
+
+with test_tabs
+
+test "the guide's example adds up" {
+  tab = open_tab("/")
+  tab.click("How to play")
+  expect text_of(tab, "figcaption")
+    == "WORK scores 0 here, and CORK scores +4, so that’s an aye. WORD only ties at 0, so that’s a no."
+  tab.click("Close")
+  expect tab.count(css("dialog")) == 0
+}
+
+test "pressing a word again calls its vote, and the keyboard goes on from the desk" {
+  tab = open_tab("/")
+  tab.press_in("CORK", "enter")
+  wait(2s)
+  expect law(tab) == "WORK"
+  tab.press("enter")
+  wait(2s)
+  expect law(tab) == "CORK"
+  tab.press("tab")
+  expect tab.is_focused("FORK")
+}
