@@ -25,6 +25,11 @@ html, body { background: #f8f1de; color: var(--ink) }
 :where(button:not(.primary, .ghost), .button) { border: 1px solid var(--rule); background: var(--paper); color: var(--ink) }
 :where(button:enabled, .button):hover { border-color: var(--ink) }
 
+/* This keeps whatever has the focus clear of the field and the Speaker, which stick to the edges. */
+@media (max-width: 500px) and (min-height: 620px) {
+  html { scroll-padding-block: 74vw 120px }
+}
+
 @media (prefers-reduced-motion: reduce) {
   * { animation: none !important; transition: none !important }
 }

@@ -17,4 +17,5 @@ nav { display: flex }
 @media (max-width: 940px) {
   .page { --gutter: 8px; max-width: 680px; padding-block: 6px 0 }
   .masthead { justify-content: center }
+  .session { font-size: 0.95rem }
 }

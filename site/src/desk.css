@@ -60,3 +60,12 @@ p { margin: 0 }
 .offer[aria-pressed="true"] :is(b, small) { color: var(--ink) }
 .defeated { background: var(--linen) }
 .defeated .word { text-decoration: line-through }
+
+@media (max-width: 600px) {
+  .desk { gap: 6px; padding: 8px }
+  header { gap: 0 }
+  .aim { font-size: 1.05rem }
+  .tile { font-size: 2rem }
+  .loathers { font-size: 0.8rem }
+  .offer { min-height: 40px }
+}

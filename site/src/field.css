@@ -24,3 +24,11 @@ text { text-anchor: middle; fill: currentColor; font-weight: 700 }
 .alarm { color: var(--madder); font-size: 26px }
 
 @keyframes rear { 50% { transform: translateY(-7px) rotate(-16deg) } }
+
+/* On a phone, the banners grow into the room that there is between votes. */
+@media (max-width: 600px) {
+  .standard { transform-origin: 0 58px; transition: scale 0.4s }
+  svg:not(.parted) .standard { scale: 1.27 }
+  svg:not(.parted) .caption { opacity: 0 }
+  .caption { font-size: 19px }
+}

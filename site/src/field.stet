@@ -87,7 +87,9 @@ view Member(seat: Seat, banner: Banner, scene: Scene, x: Int, is_startled: Bool)
     <g class="mount" class.leftward={@faces_left}>
       <Horse rider={@rider} is_galloping={@is_galloping}/>
     </g>
-    <g transform="translate(0 -162)"><Flag banner={banner} swap={scene.draft()?.swap()}/></g>
+    <g transform="translate(0 -162)">
+      <g class="standard"><Flag banner={banner} swap={scene.draft()?.swap()}/></g>
+    </g>
     if is_startled {
       <text class="alarm" x={if @faces_left { 44 } else { -44 }} y="-70">
         "?!"

@@ -4,9 +4,10 @@ h2 { font-size: 1.1rem }
 p { color: var(--faded); font-size: 0.9rem }
 b { color: var(--madder) }
 
+.reckoning :global(.data-table) { margin-inline: 0 }
 .reckoning :global(:is(th, td)) { height: 30px; padding: 0 8px }
 
-svg { display: block; width: min(174px, 36vw) }
+svg { display: block; width: min(174px, 100vw - 220px) }
 line { stroke: var(--madder); stroke-width: 1.2; stroke-linecap: round }
 .climb { stroke: var(--sage); stroke-width: 3 }
 .baseline { stroke: var(--faded); stroke-dasharray: 1 3 }

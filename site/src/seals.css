@@ -11,4 +11,7 @@
 .awards li:nth-child(2) .earned { animation-delay: 0.3s }
 .awards li:nth-child(3) .earned { animation-delay: 0.6s }
 
+/* A seal starts out large as it's pressed, which mustn't widen a narrow page. */
+.awards { overflow-x: clip }
+
 @keyframes press { from { opacity: 0; scale: 2.2; rotate: -25deg } }
