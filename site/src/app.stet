@@ -4,6 +4,7 @@ import site
 import ./chamber { Chamber }
 import ./docket { Number }
 import ./guide { Guide }
+import ./herald
 import ./order_paper { OrderPaper }
 
 const config = site.Config { base: "./" }
@@ -24,6 +25,14 @@ view Page() {
         </button>
         <button class="ghost" on.click={@open_paper = :guide}>
           <Icon name={icons.book_open}/>"How to play"
+        </button>
+        <button
+          class="ghost icon"
+          aria-label="Sound"
+          aria-pressed={herald.is_on}
+          on.click={herald.toggle()}
+        >
+          <Icon name={if herald.is_on { icons.volume_2 } else { icons.volume_x }}/>
         </button>
       </nav>
     </header>

@@ -2,6 +2,7 @@
 import storage
 import ./docket
 import ./field
+import ./herald
 import ./progress { Progress }
 import ./scene { Scene }
 import ./sitting { Motion }
@@ -40,6 +41,7 @@ pub helper game(number: docket.Number) {
     current = copy @session
     @saved.change(it => it.propose(current, motion))
     @business = none
+    herald.sound(call_after(motion))
 
     // The button that had the focus is now gone or disabled.
     Window.focus(if @sitting.outcome() == :undecided { "desk" } else { "speaker" })
@@ -51,6 +53,7 @@ pub helper game(number: docket.Number) {
     motion = Motion { law: @session.start, word: @session.goal }
     await divide(motion)
     @business = :polled(motion)
+    herald.sound(:defeated)
   }
 
   pub fn give_hint() {
@@ -73,7 +76,13 @@ pub helper game(number: docket.Number) {
 
   fn divide(motion: Motion) {
     @business = :dividing(motion)
+    herald.sound(:hoofbeats)
     await sleep(field.division_time)
+  }
+
+  fn call_after(motion: Motion) -> herald.Call {
+    if @sitting.outcome() == :won { return :victory }
+    if @sitting.law() == motion.word { :carried } else { :defeated }
   }
 
   fn drop_business() {
