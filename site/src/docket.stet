@@ -20,7 +20,7 @@ pub table Bill | title: Str         | start: Word | goal: Word | banners: Str {
   stable       | "The Stable Bill"  | "FOAL"      | "MARE"     | "OMWAKN FEMAOR OLRMAF ATOREF GAFOMH FJARML UCMAEI OMDLRA FRUEMO"
   coinage      | "The Coinage Bill" | "HEAD"      | "TAIL"     | "ELTHIR ATHEIL PANHLU LDHETV HILTAU LHAETI AEOLHG RDALHK LDIPST"
   highway      | "The Highway Bill" | "WALK"      | "RIDE"     | "RKDWEI NMELBI BLSARD AEGLRB OIBLRE AOELBM LBEAUV PHMAEB LIEWVR"
-  crown        | "The Crown Bill"   | "KING"      | "PAWN"     | "SDAHPN GLPWNS STPGNA KNAWGE RGPNAS NASLBW MIBPKL OSPINW KLANSU"
+  crown        | "The Crown Bill"   | "KING"      | "PAWN"     | "SDAHPN GLPWNS STPGNA KNAWGE RGPNAS NASLBW MIBPKL OSPINW KOANSU"
   schools      | "The Schools Bill" | "FOOL"      | "SAGE"     | "AOGLSP ELASGP LPDCOS LOSDFA OEJSPL BPALYS GLPEAT OSHMAL LPRSOG"
   postal       | "The Postal Bill"  | "SLOW"      | "FAST"     | "LSIOCY OUCSWD ASOTFC OTIACS ORTAIE CSAWIF LSWCTO LFHSOT CTOSEA"
   budget       | "The Budget Bill"  | "POOR"      | "RICH"     | "PKTORE IOTCLR EIOLRC OHSEPL FREODC FROELA GLROSC CDLHEI RPCOIE"

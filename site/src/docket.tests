@@ -6,6 +6,7 @@ test "each bill can be won by its chain, and the direct jump gets no votes" {
   for word in session.chain[1..] { expect sitting.propose(word) }
   expect sitting.outcome() == :won and sitting.motions_left() == 3
   expect session.house.ayes(session.start, session.goal) == 0
+  expect election.is_decorous(session.house)
   expect session.house.banners.all(banner => Set.of(banner.letters).size == 6)
 }
 

@@ -15,8 +15,18 @@ pub fn snap_session(seed: Int, spare: u8) -> Session {
   loop {
     chain = random_chain(edit rng) else continue
     elected = elect(edit rng, chain) else continue
+    if not is_decorous(elected) { continue }
     return Session.of(elected, chain[0], chain[chain.size - 1], spare) else continue
   }
+}
+
+// A banner's rows are three random letters each, which now and then spell something offensive.
+pub fn is_decorous(elected: House) -> Bool {
+  unparliamentary = "CUM FAG FUC FUK JAP KYS NIG SEX WOG WOP"
+  not elected.banners.any(
+    banner => unparliamentary.bytes.contains(banner.letters[..3])
+      or unparliamentary.bytes.contains(banner.letters[3..])
+  )
 }
 
 // Returns a shortest chain of four to six steps, if the word that it starts from has one.

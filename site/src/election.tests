@@ -13,3 +13,5 @@ test "no house is elected for a goal that's one step away, since five riders wou
   var rng = random.new(1)
   expect elect(edit rng, ["WORK", "CORK"]) is none
 }
+
+expect not is_decorous(House("ABCDEF ".repeat(8) + each("SEXABC", "ABCSEX")))
