@@ -111,3 +111,18 @@ test "hints lead all the way to the goal" {
 
   expect law(tab) == "PLAY"
 }
+
+test "the house can be led in a circle, and a motion that carried can then be put again" {
+  tab = open_tab("/")
+  put(tab, "CORK PORK WORK CORK")
+  expect law(tab) == "CORK" and allowance(tab) == "6 motions left"
+}
+
+test "starting again calls off a straw poll too" {
+  tab = open_tab("/")
+  tab.click("Hint")
+  tab.click("Why not just ask for PLAY?")
+  tab.click("Start again")
+  wait(5s)
+  expect headline(tab) == "Turn WORK into PLAY, one letter at a time."
+}

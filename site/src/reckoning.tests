@@ -6,6 +6,7 @@ with test_tabs
 test "the reckoning follows each rider's score through the laws that passed" {
   tab = open_tab("/")
   put(tab, "PORK {work_to_play}")
+  expect text_of(tab, "th") == "Rider WORK Law by law PLAY"
   expect text_of(tab, "td:nth-child(1)") == "Odo Maud Wulf Edith Hugh Sybil Drogo Agnes Piers"
   expect text_of(tab, "td:nth-child(2)") == "+1 −1 +3 +1 +2 −2 +1 −1 +3"
   expect text_of(tab, "td:nth-child(4)") == "0 −2 +2 0 0 −3 0 −5 +2"
