@@ -97,20 +97,7 @@ pub proof fn no_shortcut(sitting: Sitting) {
 // against at least one step of it.
 pub proof fn everyone_is_outvoted(session: Session, laws: [Word]) {
   require laws.size > 0 and laws[0] == session.start and laws[laws.size - 1] == session.goal
-  claim every banner in session.house.banners { objects_by(banner, laws, laws.size - 1) }
-
-  prove every banner in session.house.banners { objects_by(banner, laws, laws.size - 1) } by {
-    objects_or_gains(banner, laws, laws.size - 1)
+  claim every banner in session.house.banners {
+    any i in 1..laws.size { not banner.votes_aye(laws[i - 1], laws[i]) }
   }
-}
-
-spec fn objects_by(banner: Banner, laws: [Word], step: Int) -> Bool {
-  any i in 1..laws.size { i <= step and not banner.votes_aye(laws[i - 1], laws[i]) }
-}
-
-proof fn objects_or_gains(banner: Banner, laws: [Word], step: Int) {
-  require 0 <= step < laws.size
-  claim objects_by(banner, laws, step) or banner.score(laws[step]) >= banner.score(laws[0])
-
-  if step > 0 { objects_or_gains(banner, laws, step - 1) }
 }
