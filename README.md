@@ -49,7 +49,8 @@ It's written in Stet, whose pages are experimental, and it has been tried only i
 
 ## What's only tested
 
-- How a banner scores a word, and looking a word up in the list. The proofs rely on both.
+- How a banner scores a word, looking a word up in the list, and when a game counts as over. The
+  proofs rely on all three.
 - That making a session succeeds. That's tried for the twelve set ones and some thirty snap ones.
 - The search behind the hints, the "out of reach" warning and the fewest motions.
 - Seals, saving, and all that the page shows and does. The sound is run in a test, but nobody has

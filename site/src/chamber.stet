@@ -34,6 +34,11 @@ view Speaker(play: game, number: docket.Number) {
   <div id="speaker" class="speaker" tabindex="-1">
     <p role="status"><strong>{@ruling.headline}</strong> " " <span>{@ruling.detail}</span></p>
     match play.sitting.outcome() {
+      :undecided if play.hint is none and play.scene is :divided(_) => {
+        <button class="primary" on.click={play.retreat()}>
+          "Take back {play.sitting.motions_astray()}"
+        </button>
+      }
       :undecided => <button
         class="primary"
         disabled={play.scene is not :drafted(_)}

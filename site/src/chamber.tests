@@ -126,3 +126,11 @@ test "starting again calls off a straw poll too" {
   wait(5s)
   expect headline(tab) == "Turn WORK into PLAY, one letter at a time."
 }
+
+test "a motion can carry into a dead end, and the Speaker's button leads back out" {
+  tab = open_tab("/?session=5")
+  put(tab, "FATE HAVE CAVE")
+  expect law(tab) == "HAVE"
+  tab.click("Take back 2")
+  expect law(tab) == "HATE" and allowance(tab) == "6 motions left"
+}

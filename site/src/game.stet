@@ -67,6 +67,12 @@ pub helper game(number: docket.Number) {
     @saved.change(it => it.take_back(current))
   }
 
+  // Goes back to the latest point from which the goal could still be reached.
+  pub fn retreat() {
+    astray = @sitting.motions_astray()
+    for _ in 0..astray { take_back() }
+  }
+
   pub fn start_again() {
     drop_business()
     @saved.change(it => it.start_again())
