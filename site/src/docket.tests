@@ -1,5 +1,18 @@
 import ./sitting { Sitting }
 
+// Each line has a session's number, its banners, its allotted motions and its chain.
+const pinned_sessions: Str = embed "pinned_sessions.txt"
+
+// An address or a save has only a session's number. So if this fails, a change has given people a
+// different puzzle from the one that they shared or were playing.
+test "a number gives the session that it always has" {
+  line = each(pinned_sessions.lines())
+  number = line.cut(' ').0.to_int() else panic("each line begins with a number")
+  session = session_for(number)
+  banners = session.house.banners.map(banner => banner.letters.utf8_lossy()).join(" ")
+  expect "{number} | {banners} | {session.allotted} | {session.chain.join(" ")}" == line
+}
+
 test "each bill can be won by its chain, and the direct jump gets no votes" {
   session = session_for(each(1..=14))
   var sitting = Sitting(session)

@@ -1,5 +1,5 @@
 import test_tabs { open_tab, wait }
-import ./steps { allowance, law, put }
+import ./steps { allowance, law, put, text_of }
 
 with test_tabs
 
@@ -8,6 +8,22 @@ test "a sitting outlasts a reload" {
   put(tab, "PORK CORK")
   tab.reload()
   expect law(tab) == "CORK" and allowance(tab) == "8 motions left"
+}
+
+// Other tests of snap sessions run as native code, and this runs the JavaScript that's shipped.
+test "a snap game that an earlier release saved goes on where it left off" {
+  tab = open_tab("/?session=20270108")
+  tab.store(
+    :local,
+    "session-20270108",
+    `{"proposals":["BEAT","BOAT"],"was_helped":true,"most_seals":0}`,
+  )
+  tab.reload()
+  expect text_of(tab, ".initial").replace(" ", "")
+    == "NOUBPG NPOECL LEBOPD ERLTOA ALBTOE EPBROA FABOIE ELPROA TDONLC".replace(" ", "")
+  expect law(tab) == "BOAT" and allowance(tab) == "6 motions left"
+  put(tab, "BOOT LOOT LOOP")
+  expect text_of(tab, ".awards b") == "Enacted Swift Not unaided"
 }
 
 test "when two tabs vote at once, only the first motion counts" {

@@ -1,3 +1,14 @@
+import codec
+import sha256
+
+// Snap sessions are drawn from the list. Swapping one word for another may alter only a few of
+// them, and none that's in pinned_sessions.txt.
+test "the list is the one that snap sessions have been made from" {
+  expect all.size == 1842
+  expect codec.hex(sha256.sha256(all.join(" ")))
+    == "ef3f397a80be1383c84e8e277a7813208ec726598102fc85a411d60f7be06c01"
+}
+
 test "the list is in order, in capitals, and has no word twice" {
   expect all == all.sorted() and known.size == all.size
   expect all.all(word => word.bytes.all(letter => letter is 'A'..='Z'))
