@@ -19,7 +19,8 @@ It's written in Stet, whose pages are experimental, and it has been tried only i
 
 - A motion is a built-in word that differs from the law by one letter.
 - A rider votes aye only if it scores strictly higher on their banner, and five ayes carry it.
-- Every session has a winning chain within its allotted motions.
+- Every session has a winning chain within its allotted motions, with a different majority for each
+  step.
 - The direct jump to the goal would lose.
 
 [SPEC.md](SPEC.md) leaves the rest open, and this is what was decided.
@@ -29,7 +30,9 @@ It's written in Stet, whose pages are experimental, and it has been tried only i
 - The "direct jump" is from the session's opening law, since the last step of any win is also a jump
   to the goal. "Nobody wanted" is taken at its word: all nine riders score the goal lower. The jump
   can be tried before the first motion, as a straw poll that costs nothing.
-- A defeated motion is spent too. A session allots three more than its shortest chain.
+- "A different majority each time" means that no two steps of a session's shortest chain have the
+  very same ayes. It's a promise to the player, who may still win by using a majority twice.
+ A session allots three more than its shortest chain.
 - The Speaker says when the goal is out of reach. Taking a motion back refunds it.
 - A win earns a seal, another for the fewest motions, and a third for no hints and nothing taken
   back. Starting again wipes the slate, and the best count is kept.

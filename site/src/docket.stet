@@ -11,6 +11,7 @@ pub type Number = Int where 1 <= it <= 99_999_999
 const spare_motions = 3
 
 // These houses came from `election.elect`. They were picked so that later ones have more dead ends.
+// A few of the Coinage and Postal banners were then altered, so that no majority is needed twice.
 pub table Bill | title: Str         | start: Word | goal: Word | banners: Str {
   leisure      | "The Leisure Bill" | "WORK"      | "PLAY"     | "KIFCOD ILOPKA OPCNGI PCOENA OYCKAE MCKLPO WAPSOY XCHOYP AORPIC"
   alchemy      | "The Alchemy Bill" | "LEAD"      | "GOLD"     | "LMOKGD RPAEGD BSDLAO NAGRSD XDGAYO YLOFGS DAMOEL WULAOY ADTOLE"
@@ -18,11 +19,11 @@ pub table Bill | title: Str         | start: Word | goal: Word | banners: Str {
   hearth       | "The Hearth Bill"  | "COLD"      | "WARM"     | "CWEDOR LAMHCR SODLWC WLAERM OIWLDA CRKODW DOWEML CRODLW LDREOM"
   truce        | "The Truce Bill"   | "HATE"      | "LOVE"     | "TSLHMV PDOTUL TLPOVA DROTEL PVADYO OHIVLD VHCDON DEOTRL ADMGPE"
   stable       | "The Stable Bill"  | "FOAL"      | "MARE"     | "OMWAKN FEMAOR OLRMAF ATOREF GAFOMH FJARML UCMAEI OMDLRA FRUEMO"
-  coinage      | "The Coinage Bill" | "HEAD"      | "TAIL"     | "ELTHIR ATHEIL PANHLU LDHETV HILTAU LHAETI AEOLHG RDALHK LDIPST"
+  coinage      | "The Coinage Bill" | "HEAD"      | "TAIL"     | "ELTHIR ATHEIL PANHLU LDHETV HILTAU LHAETI AEOLHG RDNLHA LDIPST"
   highway      | "The Highway Bill" | "WALK"      | "RIDE"     | "RKDWEI NMELBI BLSARD AEGLRB OIBLRE AOELBM LBEAUV PHMAEB LIEWVR"
   crown        | "The Crown Bill"   | "KING"      | "PAWN"     | "SDAHPN GLPWNS STPGNA KNAWGE RGPNAS NASLBW MIBPKL OSPINW KOANSU"
   schools      | "The Schools Bill" | "FOOL"      | "SAGE"     | "AOGLSP ELASGP LPDCOS LOSDFA OEJSPL BPALYS GLPEAT OSHMAL LPRSOG"
-  postal       | "The Postal Bill"  | "SLOW"      | "FAST"     | "LSIOCY OUCSWD ASOTFC OTIACS ORTAIE CSAWIF LSWCTO LFHSOT CTOSEA"
+  postal       | "The Postal Bill"  | "SLOW"      | "FAST"     | "LITOCK OUCSWA ASOTFC OTIACS RSOBNE CSAWIF LSWCTO LFHSOT CTOSEA"
   budget       | "The Budget Bill"  | "POOR"      | "RICH"     | "PKTORE IOTCLR EIOLRC OHSEPL FREODC FROELA GLROSC CDLHEI RPCOIE"
 }
 

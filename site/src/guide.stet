@@ -10,7 +10,7 @@ const example = Banner("OPCNGW")
 pub view Guide(on.close) {
   <Scroll title="How to play" on.close={on.close()}>
     <p>
-      "The law is one word, and you want another. All nine riders would vote that down, so you have to get there by steps, with a different majority for each."
+      "The law is one word, and you want another. All nine riders would vote that down, but you can get there by steps, with a different majority for each."
     </p>
     <ol>
       <li><b>"Choose a word"</b> " that differs from the law by one letter."</li>

@@ -13,20 +13,44 @@ pub type Session {
 }
   // There's a winning chain within the allotted motions.
   claim is_winning_chain(@house, @chain, @start, @goal) and @chain.size - 1 <= @allotted
+  // Each of its steps has a different majority: any two of them differ in some rider's vote.
+  claim every later in 1..@chain.size {
+    every earlier in 1..later {
+      any banner in @house.banners {
+        banner.votes_aye(@chain[earlier - 1], @chain[earlier])
+          != banner.votes_aye(@chain[later - 1], @chain[later])
+      }
+    }
+  }
   // The direct jump would lose, and indeed nobody wants it.
   claim not @house.carries(@start, @goal)
   claim every banner in @house.banners { banner.score(@goal) < banner.score(@start) }
 
-// Allots `spare` motions more than the shortest chain needs. Returns none if there's no chain, or
-// if any rider likes the goal as well as the start.
+// Allots `spare` motions more than the shortest chain needs. Returns none if there's no chain, if
+// the one that's found uses a majority twice, or if any rider likes the goal as well as the start.
 pub fn Session.of(house: House, start: Word, goal: Word, spare: u8) -> Session? {
   if house.banners.any(banner => banner.score(goal) >= banner.score(start)) { return none }
   chain = try shortest_chain(house, start, goal)
   if not is_winning_chain(house, chain, start, goal) { return none }
+  if repeats_a_majority(house, chain) { return none }
   Session { house, start, goal, allotted: chain.size - 1 + spare, chain }
 }
 
 pub fn Session.fewest_motions(self) -> Int { @chain.size - 1 }
+
+fn repeats_a_majority(house: House, chain: [Word]) -> Bool {
+  for later in 1..chain.size {
+    for earlier in 1..later {
+      is_same = house.banners.all(
+        banner => banner.votes_aye(chain[earlier - 1], chain[earlier])
+          == banner.votes_aye(chain[later - 1], chain[later])
+      )
+      if is_same { return true }
+    }
+  }
+
+  false
+}
 
 // The laws that the house could be led to from `law`.
 pub fn reach(house: House, law: Word) -> ladder.Reach {

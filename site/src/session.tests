@@ -16,6 +16,19 @@ test "there's no session for a goal that can't be reached" {
   expect Session.of(House("LEAGOX ".repeat(9)), "LEAD", "GOLD", 2) is none
 }
 
+// These were sessions 7 and 11. The first repeats a majority two steps later, and the second at
+// once.
+test "there's no session whose chain uses the same majority twice" {
+  (start, goal, banners) = each(
+    ("HEAD", "TAIL", "ELTHIR ATHEIL PANHLU LDHETV HILTAU LHAETI AEOLHG RDALHK LDIPST"),
+    ("SLOW", "FAST", "LSIOCY OUCSWD ASOTFC OTIACS ORTAIE CSAWIF LSWCTO LFHSOT CTOSEA"),
+  )
+  house = House(banners)
+  expect shortest_chain(house, Word(start), Word(goal)) is not none
+  expect house.ayes(Word(goal), Word(start)) == 9
+  expect Session.of(house, Word(start), Word(goal), 3) is none
+}
+
 expect not is_winning_chain(alchemists, [], "LEAD", "GOLD")
 expect not is_winning_chain(alchemists, ["LEAD", "GOAD", "GOLD"], "LEAD", "GOLD")
 expect not is_winning_chain(alchemists, ["LEAD", "HEAD", "HELD", "HOLD", "GOLD"], "LEAD", "GOLD")
