@@ -49,7 +49,7 @@ pub fn elect(edit rng: Rng, chain: [Word]) -> House? {
   for _ in 0..max_alterations {
     var altered = copy best
     letter = random_letter(edit rng, if rng.chance(0.6) { chain } else { words.all })
-    sew(edit altered.banners[rng.below(rider_count)], rng.below(banner_size), letter)
+    altered.banners[rng.below(rider_count)].sew(rng.below(banner_size), letter)
     missing = shortfall(altered, chain)
     if missing == 0 { return altered }
     if missing <= least { (best, least) = (altered, missing) }
@@ -67,12 +67,6 @@ fn shortfall(candidate: House, chain: [Word]) -> Int {
   }
 
   total
-}
-
-// A letter that's on the banner already changes places, so that it's never there twice.
-fn sew(edit banner: Banner, position: Int, letter: u8) {
-  if banner.letters.find(letter) is some(other) { banner.letters[other] = banner.letters[position] }
-  banner.letters[position] = letter
 }
 
 fn random_banner(edit rng: Rng) -> Banner {

@@ -19,3 +19,10 @@ test "five votes carry a motion, and four don't" {
   expect house.ayes("WORK", "CORK") == keen
   expect house.carries("WORK", "CORK") == (keen >= 5)
 }
+
+test "sewing a letter replaces another, or changes places with it" {
+  var banner = Banner("ABCDEF")
+  banner.sew(0, 'Z')
+  banner.sew(1, 'F')
+  expect banner == Banner("ZFCDEB")
+}

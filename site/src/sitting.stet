@@ -43,6 +43,9 @@ pub fn Sitting.law(self) -> Word {
 pub fn Sitting.motions_left(self) -> Int { @session.allotted - @motions.size }
 
 pub fn Sitting.outcome(self) -> Outcome {
+  claim (result == :won) == (@law() == @session.goal)
+  claim (result == :lost) == (@law() != @session.goal and @motions.size >= @session.allotted)
+
   if @law() == @session.goal { :won } else if @motions_left() == 0 { :lost } else { :undecided }
 }
 

@@ -1,19 +1,42 @@
 // The built-in words, and which of them are one letter apart.
 
 pub const word_size = 4
-pub const alphabet = "ABCDEFGHIJKLMNOPQRSTUVWXYZ"
 
 pub type Word = Text where it.size == word_size
 pub type Place = Int where 0 <= it < word_size
 
 const word_file: Str = embed "words.txt"
 pub const all: List<Word> = word_file.words().list().map(text => Word(text))
-const known = Set.of(all)
+const dictionary = Dictionary(all)
 
-pub fn is_built_in(word: Word) -> Bool { known.has(word) }
+// The list is too long for a proof to read, so this type says what's true of it.
+type Dictionary { listed: List<Word>, known: Set<Word> }
+  claim every word: Word { @known.has(word) == @listed.has(word) }
+  claim every word in @listed { is_in_capitals(word) }
+
+fn Dictionary.new(listed: [Word]) -> Dictionary {
+  require listed.all(is_in_capitals)
+  claim result.listed == listed
+
+  Dictionary { listed, known: Set.of(listed) }
+}
+
+fn is_in_capitals(word: Word) -> Bool { word.bytes.all(letter => letter is 'A'..='Z') }
+
+pub fn is_built_in(word: Word) -> Bool {
+  claim result == dictionary.listed.has(word)
+  claim if result { is_in_capitals(word) }
+  claim never panics
+  claim terminates
+
+  dictionary.known.has(word)
+}
 
 // Whether `word` may be proposed while the law reads `law`.
 pub fn is_amendment(law: Word, word: Word) -> Bool {
+  claim result
+    == (is_built_in(word) and [0, 1, 2, 3].count(place => law[place] != word[place]) == 1)
+
   is_built_in(word) and changed_place(law, word) is not none
 }
 
@@ -35,10 +58,27 @@ pub fn changed_place(law: Word, word: Word) -> Place? {
 
 // Returns the built-in words that differ from `law` only at `place`, in alphabetical order.
 pub fn amendments_at(law: Word, place: Place) -> List<Word> {
+  claim every word: Word {
+    result.has(word) == (is_amendment(law, word) and changed_place(law, word) == place)
+  }
+
   (before, after) = (law[..place], law[place + 1..])
   var found = List<Word>()
-  for letter in alphabet.chars {
-    word = Word("{before}{letter}{after}")
+  for letter in u8('A')..'Z' + 1 {
+    invariant every word: Word {
+      found.has(word)
+        == (is_amendment(law, word) and changed_place(law, word) == place and word[place] < letter)
+    }
+
+    word = Word("{before}{Char(letter)}{after}")
+    prove every other in 0..word_size {
+      word[other] == (if other == place { letter } else { law[other] })
+    }
+
+    prove every other: Word {
+      if changed_place(law, other) == place and other[place] == letter { other == word }
+    }
+
     if is_amendment(law, word) { found.push(word) }
   }
 
@@ -46,6 +86,8 @@ pub fn amendments_at(law: Word, place: Place) -> List<Word> {
 }
 
 pub fn amendments(law: Word) -> List<Word> {
+  claim every word: Word { result.has(word) == is_amendment(law, word) }
+
   var found = List<Word>()
   for place in 0..word_size { found.append(amendments_at(law, place)) }
   found

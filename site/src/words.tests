@@ -10,9 +10,11 @@ test "the list is the one that snap sessions have been made from" {
 }
 
 test "the list is in order, in capitals, and has no word twice" {
-  expect all == all.sorted() and known.size == all.size
+  expect all == all.sorted() and dictionary.known.size == all.size
   expect all.all(word => word.bytes.all(letter => letter is 'A'..='Z'))
 }
+
+expect dictionary.listed == all
 
 expect is_amendment("WORK", "CORK")
 expect not is_amendment("WORK", "WORK")
