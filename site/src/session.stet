@@ -13,6 +13,8 @@ pub type Session {
 }
   // There's a winning chain within the allotted motions.
   claim is_winning_chain(@house, @chain, @start, @goal) and @chain.size - 1 <= @allotted
+  // No chain is shorter.
+  claim is_shortest_chain(@house, @chain, @start, @goal)
   // Each of its steps has a different majority: any two of them differ in some rider's vote.
   claim every later in 1..@chain.size {
     every earlier in 1..later {
@@ -29,9 +31,15 @@ pub type Session {
 // Allots `spare` motions more than the shortest chain needs. Returns none if there's no chain, if
 // the one that's found uses a majority twice, or if any rider likes the goal as well as the start.
 pub fn Session.of(house: House, start: Word, goal: Word, spare: u8) -> Session? {
+  claim if result is some(session) {
+    session.house == house
+      and session.start == start
+      and session.goal == goal
+      and session.allotted == session.chain.size - 1 + spare
+  }
+
   if house.banners.any(banner => banner.score(goal) >= banner.score(start)) { return none }
   chain = try shortest_chain(house, start, goal)
-  if not is_winning_chain(house, chain, start, goal) { return none }
   if repeats_a_majority(house, chain) { return none }
   Session { house, start, goal, allotted: chain.size - 1 + spare, chain }
 }
@@ -58,19 +66,28 @@ pub fn reach(house: House, law: Word) -> ladder.Reach {
 }
 
 pub fn shortest_chain(house: House, law: Word, goal: Word) -> List<Word>? {
+  claim if result is some(chain) { is_shortest_chain(house, chain, law, goal) }
+  claim if result is none {
+    every chain: List<Word> { not is_winning_chain(house, chain, law, goal) }
+  }
+
   reach(house, law).chain_to(goal)
 }
 
-pub fn is_winning_chain(house: House, chain: [Word], start: Word, goal: Word) -> Bool {
-  claim if result {
-    chain.size > 0 and chain[0] == start and chain[chain.size - 1] == goal
+pub spec fn is_shortest_chain(house: House, chain: [Word], start: Word, goal: Word) -> Bool {
+  is_winning_chain(house, chain, start, goal) and every other: List<Word> {
+    if is_winning_chain(house, other, start, goal) { chain.size <= other.size }
   }
+}
 
-  claim if result {
-    every i in 1..chain.size {
-      words.is_amendment(chain[i - 1], chain[i]) and house.carries(chain[i - 1], chain[i])
-    }
-  }
+pub fn is_winning_chain(house: House, chain: [Word], start: Word, goal: Word) -> Bool {
+  claim result
+    == (chain.size > 0
+      and chain[0] == start
+      and chain[chain.size - 1] == goal
+      and every i in 1..chain.size {
+        words.is_amendment(chain[i - 1], chain[i]) and house.carries(chain[i - 1], chain[i])
+      })
 
   for i in 1..chain.size {
     if not words.is_amendment(chain[i - 1], chain[i]) { return false }

@@ -23,8 +23,10 @@ fn Dictionary.new(listed: [Word]) -> Dictionary {
 
 fn is_in_capitals(word: Word) -> Bool { word.bytes.all(letter => letter is 'A'..='Z') }
 
+pub spec fn listed() -> [Word] { dictionary.listed }
+
 pub fn is_built_in(word: Word) -> Bool {
-  claim result == dictionary.listed.has(word)
+  claim result == listed().has(word)
   claim if result { is_in_capitals(word) }
   claim never panics
   claim terminates
