@@ -1,6 +1,6 @@
 // A sitting is one attempt at a session: the motions that have been put, and where they've led.
 import ./house { Banner, House }
-import ./session { Session, shortest_chain }
+import ./session { Session, is_shortest_chain, is_winning_chain, shortest_chain }
 import ./words { Word }
 
 // A motion to change `law` into `word`.
@@ -20,6 +20,8 @@ pub type Sitting { pub readonly session: Session, pub readonly motions: List<Mot
   claim @motions.size <= @session.allotted
   // Each motion was a built-in word, one letter away from the law as it then stood.
   claim every motion in @motions { words.is_amendment(motion.law, motion.word) }
+  // Play stops at the goal.
+  claim every motion in @motions { motion.law != @session.goal }
   claim if @motions.size > 0 { @motions[0].law == @session.start }
   claim every i in 1..@motions.size {
     @motions[i].law == law_after(@session.house, @motions[i - 1])
@@ -40,7 +42,11 @@ pub fn Sitting.law(self) -> Word {
   law_after(@session.house, latest)
 }
 
-pub fn Sitting.motions_left(self) -> Int { @session.allotted - @motions.size }
+pub fn Sitting.motions_left(self) -> Int {
+  claim result >= 0 and @motions.size + result == @session.allotted
+
+  @session.allotted - @motions.size
+}
 
 pub fn Sitting.outcome(self) -> Outcome {
   claim (result == :won) == (@law() == @session.goal)
@@ -61,6 +67,7 @@ pub fn Sitting.propose(edit self, word: Word) -> Bool {
   }
 
   claim if result { @motions_left() == old @motions_left() - 1 } else { identical(self, old self) }
+  claim if result { @motions == old @motions + [Motion { law, word }] }
   claim identical(@session, old @session)
 
   if @outcome() != :undecided or not words.is_amendment(@law(), word) { return false }
@@ -69,26 +76,104 @@ pub fn Sitting.propose(edit self, word: Word) -> Bool {
 }
 
 // Strikes the latest motion from the record, if there is one.
-pub fn Sitting.take_back(edit self) { _ = @motions.pop() }
+pub fn Sitting.take_back(edit self) {
+  claim @motions == (old @motions)[..max(0, old @motions.size - 1)]
+  claim if (old @motions).last() is some(struck) {
+    @law() == struck.law and @motions_left() == old @motions_left() + 1 and @outcome() == :undecided
+  }
+
+  claim identical(@session, old @session)
+
+  _ = @motions.pop()
+}
 
 // Returns each law that has been in force, beginning with the session's own.
 pub fn Sitting.laws(self) -> List<Word> {
-  carried = @motions.filter(motion => @session.house.carries(motion.law, motion.word))
-  [@session.start] + carried.map(motion => motion.word)
+  claim is_winning_chain(@session.house, result, @session.start, @law())
+  claim result.size == 1 + @motions.count(motion => @session.house.carries(motion.law, motion.word))
+
+  var laws: List<Word> = [@session.start]
+  for count, motion in @motions {
+    invariant is_winning_chain(@session.house, laws, @session.start, @law_at(count))
+    invariant laws.size <= count + 1
+
+    if @session.house.carries(motion.law, motion.word) { laws.push(motion.word) }
+  }
+
+  laws
+}
+
+// The law as it stood after the first `count` motions.
+spec fn Sitting.law_at(self, count: Int) -> Word {
+  if 0 <= count < @motions.size { @motions[count].law } else { @law() }
+}
+
+// Whether, after the first `count` motions, some chain reached the goal with those that were left.
+spec fn Sitting.was_winnable_at(self, count: Int) -> Bool {
+  any chain: List<Word> {
+    is_winning_chain(@session.house, chain, @law_at(count), @session.goal)
+      and count + chain.size - 1 <= @session.allotted
+  }
 }
 
 // Returns the next word of a shortest chain to the goal, if there are enough motions left for one.
 pub fn Sitting.best_word(self) -> Word? {
+  claim (result is not none) == (@outcome() != :won and @was_winnable_at(@motions.size))
+  claim if result is some(word) {
+    any chain: List<Word> {
+      is_shortest_chain(@session.house, chain, @law(), @session.goal) and chain.get(1) == word
+    }
+  }
+
+  // A hint never does harm: it's in order, it carries, and the goal is still in reach afterward.
+  claim if result is some(word) {
+    @outcome() == :undecided
+      and words.is_amendment(@law(), word)
+      and @session.house.carries(@law(), word)
+      and any rest: List<Word> {
+        is_winning_chain(@session.house, rest, word, @session.goal) and rest.size <= @motions_left()
+      }
+  }
+
   chain = try shortest_chain(@session.house, @law(), @session.goal)
   if chain.size - 1 > @motions_left() { return none }
+  prove if chain.size > 1 {
+    is_winning_chain(@session.house, chain[1..], chain[1], @session.goal)
+  }
+
   chain.get(1)
 }
 
 // Returns how many motions have to be taken back before the sitting can be won.
 pub fn Sitting.motions_astray(self) -> Int {
+  claim 0 <= result <= @motions.size and @was_winnable_at(@motions.size - result)
+  claim every fewer in 0..result { not @was_winnable_at(@motions.size - fewer) }
+  claim terminates
+
   var earlier = copy self
-  while earlier.outcome() != :won and earlier.best_word() is none { earlier.take_back() }
+  while earlier.outcome() != :won and earlier.best_word() is none {
+    invariant identical(earlier.session, @session) and earlier.motions.is_prefix_of(@motions)
+    invariant every count in earlier.motions.size + 1..=@motions.size {
+      not @was_winnable_at(count)
+    }
+
+    decreases earlier.motions.size
+
+    earlier.take_back()
+  }
+
+  prove if earlier.outcome() == :won {
+    is_winning_chain(@session.house, [@session.goal], @session.goal, @session.goal)
+  }
+
   @motions.size - earlier.motions.size
+}
+
+// However a sitting is played, it can't beat the session's fewest motions.
+pub proof fn no_win_is_swifter(sitting: Sitting) {
+  claim if sitting.outcome() == :won and sitting.laws() returns _ {
+    sitting.motions.size >= sitting.session.fewest_motions()
+  }
 }
 
 // However well it's chosen, no single motion wins a session.

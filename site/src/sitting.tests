@@ -53,3 +53,11 @@ test "following the advice wins, whatever came before" (choices: [u8]) {
   while sitting.best_word() is some(word) { expect sitting.propose(word) }
   expect sitting.outcome() == :won
 }
+
+test "taking back refunds one motion, even the winning one, and does nothing at the start" {
+  played: List<Word> = ["HEAD", "LOAD", "GOAD", "GOLD"]
+  count = each(0..=4)
+  var sitting = after(played[..count])
+  sitting.take_back()
+  expect sitting == after(played[..max(0, count - 1)])
+}
