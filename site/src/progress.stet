@@ -23,13 +23,41 @@ pub Progress is Json
 
 pub fn storage_key(number: Int) -> Text { "session-{number}" }
 
+spec fn Progress.records(self, sitting: Sitting) -> Bool {
+  @proposals == sitting.motions.map(motion => motion.word)
+}
+
+// A proposal that's out of order is passed over.
 pub fn Progress.sitting(self, session: Session) -> Sitting {
+  claim identical(result.session, session)
+
+  // Whatever sitting was saved, that's the one that comes back.
+  claim every saved: Sitting {
+    if identical(saved.session, session) and @records(saved) { result.motions == saved.motions }
+  }
+
   var sitting = Sitting(session)
-  for word in @proposals { _ = sitting.propose(word) }
+  for count, word in @proposals {
+    invariant identical(sitting.session, session)
+    invariant every saved: Sitting {
+      if identical(saved.session, session) and @records(saved) {
+        sitting.motions == saved.motions[..count]
+      }
+    }
+
+    _ = sitting.propose(word)
+  }
+
   sitting
 }
 
 pub fn Progress.seals(self, session: Session) -> List<Seal> {
+  spec is_won = @sitting(session).law() == session.goal
+  claim result.has(:enacted) == is_won
+  claim result.has(:swift) == (is_won and @sitting(session).motions.size == session.chain.size - 1)
+  claim result.has(:unaided) == (is_won and not @was_helped)
+  claim result.size == Seal.all.count(seal => result.has(seal))
+
   sitting = @sitting(session)
   if sitting.outcome() != :won { return [] }
   Seal.all.filter(seal => match seal {
@@ -41,20 +69,49 @@ pub fn Progress.seals(self, session: Session) -> List<Seal> {
 
 // A vote takes a while, so the motion lapses if the law has changed since it was put.
 pub fn Progress.propose(edit self, session: Session, motion: Motion) {
+  spec before = (old self).sitting(session)
+  spec is_in_order = before.outcome() == :undecided
+    and before.law() == motion.law
+    and words.is_amendment(motion.law, motion.word)
+  claim if is_in_order {
+    @sitting(session).motions == before.motions + [motion]
+  } else {
+    identical(self, old self)
+  }
+
+  claim if is_in_order { @most_seals == max(old @most_seals, @seals(session).size) }
+  claim @was_helped == old @was_helped
+
   var sitting = @sitting(session)
   if sitting.law() == motion.law and sitting.propose(motion.word) { @keep(sitting) }
 }
 
 pub fn Progress.take_back(edit self, session: Session) {
+  spec before = (old self).sitting(session).motions
+  claim @sitting(session).motions == before[..max(0, before.size - 1)]
+  claim @was_helped and @most_seals == old @most_seals
+
   var sitting = @sitting(session)
   sitting.take_back()
   @was_helped = true
   @keep(sitting)
 }
 
-pub fn Progress.start_again(edit self) { self = Progress { most_seals: @most_seals } }
+pub fn Progress.start_again(edit self) {
+  claim @proposals.is_empty() and not @was_helped and @most_seals == old @most_seals
+
+  self = Progress { most_seals: @most_seals }
+}
 
 fn Progress.keep(edit self, sitting: Sitting) {
   @proposals = sitting.motions.map(motion => motion.word)
   @most_seals = max(@most_seals, @seals(sitting.session).size)
+}
+
+pub proof fn a_save_reads_back(progress: Progress) {
+  claim json.try_decode<Progress>(json.encode(progress)) == progress
+}
+
+pub proof fn each_session_has_its_own_save(number: Size, other: Size) {
+  claim if number != other { storage_key(number) != storage_key(other) }
 }

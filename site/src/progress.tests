@@ -25,3 +25,9 @@ test "a motion lapses if the law has changed since it was put" {
   progress.propose(lead_to_gold(), Motion { law: "READ", word: "HEAD" })
   expect progress == Progress {}
 }
+
+test "a replay passes over what's out of order, including all that follows a win" {
+  progress = Progress { proposals: ["GOLD", "LOAD", "LOAD", "éé", "GOAD", "GOLD", "MOLD"] }
+  expect progress.sitting(lead_to_gold()).motions.map(motion => motion.word)
+    == ["LOAD", "GOAD", "GOLD"]
+}
