@@ -27,10 +27,19 @@ pub table Bill | title: Str         | start: Word | goal: Word | banners: Str {
   budget       | "The Budget Bill"  | "POOR"      | "RICH"     | "PKTORE IOTCLR EIOLRC OHSEPL FREODC FROELA GLROSC CDLHEI RPCOIE"
 }
 
-pub fn session_for(number: Number) -> Session {
-  bill = Bill.all.get(number - 1) else return election.snap_session(number, spare_motions)
-  Session.of(House(bill.banners), bill.start, bill.goal, spare_motions)
+fn Bill.session(self) -> Session {
+  Session.of(House(@banners), @start, @goal, spare_motions)
     else panic("each bill's house is tested")
+}
+
+// If a snap session can't be made, a bill stands in for it. No number is known to need that.
+pub fn session_for(number: Number, max_attempts: Int = 100) -> Session {
+  claim result.allotted == result.chain.size - 1 + 3
+  claim terminates
+
+  bill = Bill.all[(number - 1) % Bill.all.size]
+  if number <= Bill.all.size { return bill.session() }
+  election.snap_session(number, spare_motions, max_attempts) else bill.session()
 }
 
 pub fn title_for(number: Number) -> Text { Bill.all.get(number - 1)?.title else "A Snap Session" }

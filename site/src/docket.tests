@@ -1,6 +1,8 @@
 import ./sitting { Sitting }
 
-// Each line has a session's number, its banners, its allotted motions and its chain.
+// Each line has a session's number, its banners, its allotted motions and its chain. Some are there
+// for a rare turn: 344 throws out a rude banner, 25585 needs the last alteration that's allowed,
+// and 35664 takes ten attempts.
 const pinned_sessions: Str = embed "pinned_sessions.txt"
 
 // An address or a save has only a session's number. So if this fails, a change has given people a
@@ -23,7 +25,20 @@ test "each bill can be won by its chain, and the direct jump gets no votes" {
   expect session.house.banners.all(banner => Set.of(banner.letters).size == 6)
 }
 
+test "a bill stands in for a snap session that runs out of attempts" {
+  expect session_for(35664, max_attempts: 9) == session_for(12)
+  expect session_for(35664, max_attempts: 10) == session_for(35664)
+}
+
+test "a session's hints follow its chain, and so have a different majority each time" {
+  session = session_for(each(1..=20))
+  var sitting = Sitting(session)
+  while sitting.best_word() is some(word) { expect sitting.propose(word) }
+  expect sitting.laws() == session.chain
+}
+
 expect session_for(1).chain == ["WORK", "CORK", "COOK", "COOP", "CLOP", "PLOP", "PLOY", "PLAY"]
 expect (title_for(12), title_for(13)) == ("The Budget Bill", "A Snap Session")
 expect session_for(99_999_999).fewest_motions() >= 4
 expect number_on(time.Date { year: 2027, month: 1, day: 8 }) == 20270108
+expect (after(12), after(99_999_999)) == (13, 1)

@@ -9,15 +9,25 @@ import ./words { Word }
 // Most chains get their house within half as many alterations, and some never would.
 const max_alterations = 3000
 
-// The same seed always gives the same session.
-pub fn snap_session(seed: Int, spare: u8) -> Session {
+// A banner nearly always has its six different letters within a dozen draws.
+const max_draws = 200
+
+// The same seed always gives the same session. Returns none if every attempt comes to nothing.
+pub fn snap_session(seed: Int, spare: u8, max_attempts: Int) -> Session? {
+  claim if result is some(session) { session.allotted == session.chain.size - 1 + spare }
+  claim if result is some(session) { is_decorous(session.house) }
+  claim terminates
+  claim never panics
+
   var rng = random.new(seed)
-  loop {
+  for _ in 0..max_attempts {
     chain = random_chain(edit rng) else continue
     elected = elect(edit rng, chain) else continue
     if not is_decorous(elected) { continue }
     return Session.of(elected, chain[0], chain[chain.size - 1], spare) else continue
   }
+
+  none
 }
 
 // A banner's rows are three random letters each, which now and then spell something offensive.
@@ -31,10 +41,18 @@ pub fn is_decorous(elected: House) -> Bool {
 
 // Returns a shortest chain of four to six steps, if the word that it starts from has one.
 fn random_chain(edit rng: Rng) -> List<Word>? {
-  start = try rng.choice(words.all.filter(makes_a_good_law))
+  claim if result is some(chain) {
+    5 <= chain.size <= 7 and every word in chain { words.is_built_in(word) }
+  }
+
+  start = try rng.choice(words.all().filter(makes_a_good_law))
   reach = ladder.explore(start, (_, _) => true)
   steps = 4 + rng.below(3)
   chains = reach.words().filter(makes_a_good_law).filter_map(goal => reach.chain_to(goal))
+  prove every chain in chains {
+    every word in chain { words.is_built_in(word) }
+  }
+
   rng.choice(chains.filter(chain => chain.size == steps + 1))
 }
 
@@ -44,11 +62,16 @@ fn makes_a_good_law(word: Word) -> Bool { not word.ends_with("S") }
 // Climbs toward a house that suits `chain`. An alteration that does no harm is kept too, which
 // gets the search across level ground.
 pub fn elect(edit rng: Rng, chain: [Word]) -> House? {
-  var best = House { banners: List.filled_by(rider_count, _ => random_banner(edit rng)) }
+  require chain.size > 0
+  claim never panics
+
+  var banners = List<Banner>()
+  for _ in 0..rider_count { banners.push(try random_banner(edit rng)) }
+  var best = House { banners }
   var least = shortfall(best, chain)
   for _ in 0..max_alterations {
     var altered = copy best
-    letter = random_letter(edit rng, if rng.chance(0.6) { chain } else { words.all })
+    letter = random_letter(edit rng, if rng.chance(0.6) { chain } else { words.all() })
     altered.banners[rng.below(rider_count)].sew(rng.below(banner_size), letter)
     missing = shortfall(altered, chain)
     if missing == 0 { return altered }
@@ -63,23 +86,30 @@ fn shortfall(candidate: House, chain: [Word]) -> Int {
   (start, goal) = (chain[0], chain[chain.size - 1])
   var total = candidate.banners.sum(banner => max(0, banner.score(goal) - banner.score(start) + 1))
   for i in 1..chain.size {
+    invariant 0 <= total <= 225 + majority * i
+
     total += max(0, majority - candidate.ayes(chain[i - 1], chain[i]))
   }
 
   total
 }
 
-fn random_banner(edit rng: Rng) -> Banner {
+fn random_banner(edit rng: Rng) -> Banner? {
   var letters = ""
-  while letters.size < banner_size {
-    letter = random_letter(edit rng, words.all)
+  for _ in 0..max_draws {
+    invariant letters.size < banner_size and letters.bytes.all_distinct(letter => letter)
+
+    letter = random_letter(edit rng, words.all())
     if not letters.has(letter) { letters.push(letter) }
+    if letters.size == banner_size { return Banner(letters) }
   }
 
-  Banner(letters)
+  none
 }
 
 // Drawing from words makes common letters common on banners too.
 fn random_letter(edit rng: Rng, source: [Word]) -> u8 {
+  claim if every word in source { words.is_in_capitals(word) } { result is 'A'..='Z' }
+
   source[rng.below(source.size)][rng.below(words.word_size)]
 }

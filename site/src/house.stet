@@ -56,6 +56,7 @@ pub fn Banner.score(self, word: Word) -> Int {
       - times_in(word, @letters[3])
       - 2 * times_in(word, @letters[4])
       - 3 * times_in(word, @letters[5])
+  claim -12 <= result <= 12
 
   prove every letter: u8 {
     times_in(word, letter)

@@ -28,6 +28,11 @@ pub spec fn is_within(chains: Map<Word, List<Word>>, word: Word, size: Int) -> B
 
 // Follows every amendment that `allows` lets through, breadth first.
 pub fn explore(start: Word, allows: fn(Word, Word) -> Bool) -> Reach {
+  require words.is_built_in(start)
+  claim every _, chain in result.chains {
+    every word in chain { words.is_built_in(word) }
+  }
+
   claim every goal, chain in result.chains { is_chain(chain, start, goal, allows) }
 
   // Wherever there's a chain, it finds one that's at least as short.
@@ -38,6 +43,7 @@ pub fn explore(start: Word, allows: fn(Word, Word) -> Bool) -> Reach {
   }
 
   claim terminates
+  claim never panics
 
   // The map keeps its order, so it's the queue too. The words before `done` have been followed.
   var chains = Map<Word, List<Word>>(), done = 0
@@ -47,12 +53,13 @@ pub fn explore(start: Word, allows: fn(Word, Word) -> Bool) -> Reach {
     invariant every goal, found in chains { is_chain(found, start, goal, allows) }
     invariant is_nearest_first(chains, done)
     invariant are_followed(chains, done, allows)
-    decreases words.listed().size + 1 - done
+    decreases words.all().size - done
 
     // There are only so many words to find.
-    proof pigeonhole(chains.keys(), word => word, words.listed() + [start])
+    proof pigeonhole(chains.keys(), word => word, words.all())
 
     (law, chain) = (copy chains.key_at(done), copy chains.value_at(done))
+    prove words.is_built_in(law)
     offered = words.amendments(law)
     for tried, word in offered {
       invariant done < chains.size and chains.key_at(done) == law and chains.value_at(done) == chain

@@ -38,5 +38,8 @@
 38 | BPAHST PBEROH BOEMHP MRHOUA MHBCRT HOAURE HNEAMR OEMHKA HTAPOE | 7 | BUMP HUMP HEMP HEAP REAP
 39 | OAKRNF RNOKFH AMHRNF RABKHT HBRAFM HKOLRM KDBAHI AMNHSB ANMRHB | 9 | RANK BANK BARK HARK HARM FARM FORM
 40 | BLRDOG RGYLIA GDBLYR BIYDGL YBWIGL EDWBLP JGLDIW DLENKG IDGLRY | 7 | BIRD GIRD GILD WILD WILY
+344 | LSICKR SRNLGI UEXCLN OCILKN CGIRLN CGKRUS NCSLOI ANURKI MKICTR | 7 | LUCK LICK LINK RINK RING
+25585 | PTRIAE RWATOP EAWKRI SRCAHE ARETSO PORTAE CAEGTR WIOHRE DWIPTR | 7 | WARP WARE RARE RATE RITE
+35664 | AXOKTC TPMHON ICXBMT PCATXM IOTNCS BOTMCI XONMCI ADCNOT CTKMOB | 7 | HOAX COAX COAT MOAT MOAN
 20270108 | NOUBPG NPOECL LEBOPD ERLTOA ALBTOE EPBROA FABOIE ELPROA TDONLC | 8 | NEAT BEAT BOAT BOOT LOOT LOOP
 99999999 | LREIAO ALHODR LAPDRS EORLSI RSIELH LUIOMR ETMLIR AORLFM SAILTR | 7 | SOLE ROLE RILE RIDE HIDE

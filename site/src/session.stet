@@ -11,6 +11,7 @@ pub type Session {
   pub readonly allotted: Int,
   pub readonly chain: List<Word>,
 }
+  claim words.is_built_in(@start)
   // There's a winning chain within the allotted motions.
   claim is_winning_chain(@house, @chain, @start, @goal) and @chain.size - 1 <= @allotted
   // No chain is shorter.

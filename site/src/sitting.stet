@@ -19,7 +19,9 @@ pub type Outcome = undecided | won | lost
 pub type Sitting { pub readonly session: Session, pub readonly motions: List<Motion> }
   claim @motions.size <= @session.allotted
   // Each motion was a built-in word, one letter away from the law as it then stood.
-  claim every motion in @motions { words.is_amendment(motion.law, motion.word) }
+  claim every motion in @motions {
+    words.is_built_in(motion.law) and words.is_amendment(motion.law, motion.word)
+  }
   // Play stops at the goal.
   claim every motion in @motions { motion.law != @session.goal }
   claim if @motions.size > 0 { @motions[0].law == @session.start }
@@ -38,6 +40,8 @@ pub fn Sitting.new(session: Session) -> Sitting {
 }
 
 pub fn Sitting.law(self) -> Word {
+  claim words.is_built_in(result)
+
   latest = @motions.last() else return @session.start
   law_after(@session.house, latest)
 }
@@ -134,6 +138,8 @@ pub fn Sitting.best_word(self) -> Word? {
         is_winning_chain(@session.house, rest, word, @session.goal) and rest.size <= @motions_left()
       }
   }
+
+  claim never panics
 
   chain = try shortest_chain(@session.house, @law(), @session.goal)
   if chain.size - 1 > @motions_left() { return none }

@@ -6,27 +6,30 @@ pub type Word = Text where it.size == word_size
 pub type Place = Int where 0 <= it < word_size
 
 const word_file: Str = embed "words.txt"
-pub const all: List<Word> = word_file.words().list().map(text => Word(text))
-const dictionary = Dictionary(all)
+const dictionary = Dictionary(word_file.words().list().map(text => Word(text)))
 
 // The list is too long for a proof to read, so this type says what's true of it.
 type Dictionary { listed: List<Word>, known: Set<Word> }
   claim every word: Word { @known.has(word) == @listed.has(word) }
-  claim every word in @listed { is_in_capitals(word) }
+  claim @listed.size > 0 and every word in @listed { is_in_capitals(word) }
 
 fn Dictionary.new(listed: [Word]) -> Dictionary {
-  require listed.all(is_in_capitals)
+  require listed.size > 0 and listed.all(is_in_capitals)
   claim result.listed == listed
 
   Dictionary { listed, known: Set.of(listed) }
 }
 
-fn is_in_capitals(word: Word) -> Bool { word.bytes.all(letter => letter is 'A'..='Z') }
+pub fn is_in_capitals(word: Word) -> Bool { word.bytes.all(letter => letter is 'A'..='Z') }
 
-pub spec fn listed() -> [Word] { dictionary.listed }
+pub fn all() -> [Word] {
+  claim result.size > 0 and every word in result { is_in_capitals(word) }
+
+  dictionary.listed
+}
 
 pub fn is_built_in(word: Word) -> Bool {
-  claim result == listed().has(word)
+  claim result == all().has(word)
   claim if result { is_in_capitals(word) }
   claim never panics
   claim terminates
@@ -60,6 +63,8 @@ pub fn changed_place(law: Word, word: Word) -> Place? {
 
 // Returns the built-in words that differ from `law` only at `place`, in alphabetical order.
 pub fn amendments_at(law: Word, place: Place) -> List<Word> {
+  require is_in_capitals(law)
+  claim never panics
   claim every word: Word {
     result.has(word) == (is_amendment(law, word) and changed_place(law, word) == place)
   }
