@@ -1,5 +1,7 @@
-import test_tabs { open_tab, wait }
-import ./steps { allowance, law, put, text_of }
+import random
+import test_tabs { BrowserTab, css, open_tab, wait }
+import ./model { Model, neighbors }
+import ./steps { allowance, detail, law, put, text_of }
 
 with test_tabs
 
@@ -57,4 +59,105 @@ test "the game goes on when nothing can be saved" {
   tab.set_storage_full(true)
   put(tab, "CORK COOK")
   expect law(tab) == "COOK"
+}
+
+type Move = any_word | losing_word | best_word | hint | take_back | retreat | start_again | reload
+
+// Makes the move in both the page and the model, if the model says that it can be made.
+fn make(move: Move, tab: BrowserTab, edit plain: Model, edit rng: random.Rng) {
+  match move {
+    :any_word | :losing_word if not plain.is_over() => {
+      var offered = neighbors(plain.law()).filter(word => tab.is_enabled(word))
+      if move == :losing_word { offered.retain(word => plain.ayes(plain.law(), word) < 5) }
+      word = rng.choice(offered) else return
+      put(tab, word)
+      plain.put(word)
+    }
+    :best_word => {
+      word = rng.choice(plain.best_words()) else return
+      put(tab, word)
+      plain.put(word)
+    }
+    :hint if not plain.best_words().is_empty() => {
+      tab.click("Hint")
+      word = text_of(tab, "[aria-pressed=true] .word")
+      expect plain.best_words().has(word)
+      tab.click("Call the vote")
+      wait(2s)
+      plain.was_helped = true
+      plain.put(word)
+    }
+    :take_back if not plain.proposals.is_empty() => {
+      tab.click("Take back")
+      plain.take_back()
+    }
+    :retreat if not plain.is_over() and not plain.is_in_reach() => {
+      before = plain.proposals.size
+      while not plain.is_in_reach() { plain.take_back() }
+      tab.click("Take back {before - plain.proposals.size}")
+    }
+    :start_again if plain.was_helped or not plain.proposals.is_empty() => {
+      tab.click("Start again")
+      plain.start_again()
+    }
+    :reload => tab.reload()
+    else => {}
+  }
+}
+
+fn expect_to_agree(tab: BrowserTab, plain: Model) {
+  expect law(tab) == plain.law()
+  expect allowance(tab).cut(' ').0 == "{plain.motions_left()}"
+  expect tab.texts(css(".offer .word")).sorted()
+    == if plain.is_over() { [] } else { neighbors(plain.law()) }
+  expect tab.texts(css(".offer[disabled] .word")).all(word => plain.ayes(plain.law(), word) < 5)
+  expect tab.is_disabled("Hint") == plain.best_words().is_empty()
+  expect tab.is_disabled("Take back") == plain.proposals.is_empty()
+  expect tab.is_visible("Why not just ask for {plain.goal}?") == plain.proposals.is_empty()
+  expect detail(tab).contains("out of reach") == (not plain.is_over() and not plain.is_in_reach())
+  expect tab.texts(css(".awards li:not(.missed) b")) == plain.seals()
+  tab.click("Sessions")
+  expect tab.count(css(".bill .earned")) == plain.most_seals
+  tab.click("Close")
+}
+
+// Plays the second session, and returns the model as it ends up.
+fn play_beside_model(moves: [Move]) -> Model {
+  tab = open_tab("/?session=2")
+  var plain = Model {
+    start: "LEAD",
+    goal: "GOLD",
+    banners: "LMOKGD RPAEGD BSDLAO NAGRSD XDGAYO YLOFGS DAMOEL WULAOY ADTOLE",
+  }
+
+  var rng = random.new(1)
+  for move in moves {
+    make(move, tab, edit plain, edit rng)
+    expect_to_agree(tab, plain)
+  }
+
+  plain
+}
+
+test "the page agrees with a plain model through each kind of win" {
+  (is_swift, is_unaided) = (each(true, false), each(true, false))
+  var moves: List<Move> = [:best_word, if is_unaided { :best_word } else { :hint }, :reload]
+  if not is_swift { moves.insert(0, :losing_word) }
+  plain = play_beside_model(moves + [:best_word])
+  expect plain.seals().size == 1 + Int(is_swift) + Int(is_unaided)
+}
+
+test "the page agrees with a plain model through a loss, and back to a win" {
+  plain = play_beside_model(
+    List.filled(6, Move.losing_word) + [:take_back, :retreat, :hint, :hint, :hint]
+  )
+  expect plain.law() == "GOLD" and plain.motions_left() == 0
+}
+
+test "the page agrees with a plain model through random play" {
+  set_time_limit(180s)
+  var rng = random.new(2)
+  choices: List<Move> = [:any_word, :any_word, :best_word, :best_word, :best_word] + Move.all
+  plain = play_beside_model(List.filled_by(100, _ => choices[rng.below(choices.size)]))
+  expect plain.most_seals > 0
 }

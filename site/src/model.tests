@@ -1,0 +1,75 @@
+// A slow, plain game that's written from README.md. It shares only the word list with the real one.
+import ./words
+
+pub data Model {
+  start: Text,
+  goal: Text,
+  banners: Text,
+  proposals: List<Text> = [],
+  was_helped: Bool = false,
+  most_seals: Int = 0,
+}
+
+pub fn neighbors(law: Str) -> List<Text> {
+  words.all().filter(word => [0, 1, 2, 3].count(i => word[i] != law[i]) == 1).map(word => Text(word))
+}
+
+fn score(banner: Str, word: Str) -> Int {
+  var total = 0
+  for i, worth in [3, 2, 1, -1, -2, -3] { total += worth * word.bytes.count(letter => letter == banner[i]) }
+  total
+}
+
+pub fn Model.ayes(self, law: Str, word: Str) -> Int {
+  @banners.words().list().count(banner => score(banner, word) > score(banner, law))
+}
+
+pub fn Model.law(self) -> Text {
+  var law = copy @start
+  for word in @proposals {
+    if @ayes(law, word) >= 5 { law = word }
+  }
+  law
+}
+
+// Tries every run of up to `motions` motions.
+fn Model.can_win(self, law: Str, motions: Int) -> Bool {
+  law == @goal or (motions > 0 and neighbors(law).any(word => @ayes(law, word) >= 5 and @can_win(word, motions - 1)))
+}
+
+pub fn Model.distance(self, law: Str) -> Int {
+  var motions = 0
+  while not @can_win(law, motions) { motions += 1 }
+  motions
+}
+
+pub fn Model.motions_left(self) -> Int { @distance(@start) + 3 - @proposals.size }
+pub fn Model.is_over(self) -> Bool { @law() == @goal or @motions_left() == 0 }
+pub fn Model.is_in_reach(self) -> Bool { @can_win(@law(), @motions_left()) }
+
+pub fn Model.seals(self) -> List<Text> {
+  if @law() != @goal { return [] }
+  var seals: List<Text> = ["Enacted"]
+  if @proposals.size == @distance(@start) { seals.push("Swift") }
+  if not @was_helped { seals.push("Unaided") }
+  seals
+}
+
+pub fn Model.put(edit self, word: Str) {
+  @proposals.push(word)
+  @most_seals = max(@most_seals, @seals().size)
+}
+
+pub fn Model.take_back(edit self) {
+  _ = @proposals.pop()
+  @was_helped = true
+}
+
+pub fn Model.start_again(edit self) { (@proposals, @was_helped) = ([], false) }
+
+// The words that begin a shortest win, if there are enough motions left for one.
+pub fn Model.best_words(self) -> List<Text> {
+  if @is_over() or not @is_in_reach() { return [] }
+  law = @law()
+  neighbors(law).filter(word => @ayes(law, word) >= 5 and @can_win(word, @distance(law) - 1))
+}
