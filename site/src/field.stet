@@ -12,8 +12,7 @@ import ./wording { signed }
 pub const division_time = 1600ms
 
 pub view Field(house: House, scene: Scene, inscription: Str, is_won: Bool) {
-  live votes = scene.division()
-    .map(motion => house.banners.map(banner => banner.votes_aye(motion.law, motion.word)))
+  live votes = scene.division().map(motion => house.votes(motion.law, motion.word))
   live ayes = scene.counted().map(motion => house.ayes(motion.law, motion.word))
 
   <svg

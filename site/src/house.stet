@@ -80,6 +80,14 @@ pub fn House.new(banners: Str) -> House {
   House { banners: banners.words().list().map(letters => Banner(letters)) }
 }
 
+// Returns whether the rider in each seat votes aye.
+pub fn House.votes(self, law: Word, word: Word) -> List<Bool> {
+  claim result.size == 9
+  claim every seat, banner in @banners { result[seat] == (banner.score(word) > banner.score(law)) }
+
+  @banners.map(banner => banner.votes_aye(law, word))
+}
+
 pub fn House.ayes(self, law: Word, word: Word) -> Int {
   @banners.count(banner => banner.votes_aye(law, word))
 }

@@ -11,12 +11,17 @@ pub data Model {
 }
 
 pub fn neighbors(law: Str) -> List<Text> {
-  words.all().filter(word => [0, 1, 2, 3].count(i => word[i] != law[i]) == 1).map(word => Text(word))
+  words.all()
+    .filter(word => [0, 1, 2, 3].count(i => word[i] != law[i]) == 1)
+    .map(word => Text(word))
 }
 
 fn score(banner: Str, word: Str) -> Int {
   var total = 0
-  for i, worth in [3, 2, 1, -1, -2, -3] { total += worth * word.bytes.count(letter => letter == banner[i]) }
+  for i, worth in [3, 2, 1, -1, -2, -3] {
+    total += worth * word.bytes.count(letter => letter == banner[i])
+  }
+
   total
 }
 
@@ -29,12 +34,15 @@ pub fn Model.law(self) -> Text {
   for word in @proposals {
     if @ayes(law, word) >= 5 { law = word }
   }
+
   law
 }
 
 // Tries every run of up to `motions` motions.
 fn Model.can_win(self, law: Str, motions: Int) -> Bool {
-  law == @goal or (motions > 0 and neighbors(law).any(word => @ayes(law, word) >= 5 and @can_win(word, motions - 1)))
+  law == @goal
+    or (motions > 0
+      and neighbors(law).any(word => @ayes(law, word) >= 5 and @can_win(word, motions - 1)))
 }
 
 pub fn Model.distance(self, law: Str) -> Int {

@@ -16,15 +16,8 @@ pub type Session {
   claim is_winning_chain(@house, @chain, @start, @goal) and @chain.size - 1 <= @allotted
   // No chain is shorter.
   claim is_shortest_chain(@house, @chain, @start, @goal)
-  // Each of its steps has a different majority: any two of them differ in some rider's vote.
-  claim every later in 1..@chain.size {
-    every earlier in 1..later {
-      any banner in @house.banners {
-        banner.votes_aye(@chain[earlier - 1], @chain[earlier])
-          != banner.votes_aye(@chain[later - 1], @chain[later])
-      }
-    }
-  }
+  // Each of its steps has a different majority.
+  claim majorities_differ(@house, @chain)
   // The direct jump would lose, and indeed nobody wants it.
   claim not @house.carries(@start, @goal)
   claim every banner in @house.banners { banner.score(@goal) < banner.score(@start) }
@@ -47,15 +40,29 @@ pub fn Session.of(house: House, start: Word, goal: Word, spare: u8) -> Session? 
 
 pub fn Session.fewest_motions(self) -> Int { @chain.size - 1 }
 
-fn repeats_a_majority(house: House, chain: [Word]) -> Bool {
-  for later in 1..chain.size {
-    for earlier in 1..later {
-      is_same = house.banners.all(
-        banner => banner.votes_aye(chain[earlier - 1], chain[earlier])
-          == banner.votes_aye(chain[later - 1], chain[later])
-      )
-      if is_same { return true }
+// No two of the chain's steps get the same votes.
+spec fn majorities_differ(house: House, chain: [Word]) -> Bool {
+  every later in 1..chain.size {
+    every earlier in 1..later {
+      house.votes(chain[earlier - 1], chain[earlier]) != house.votes(chain[later - 1], chain[later])
     }
+  }
+}
+
+fn repeats_a_majority(house: House, chain: [Word]) -> Bool {
+  claim result == not majorities_differ(house, chain)
+
+  var seen = List<List<Bool>>()
+  for step in 1..chain.size {
+    invariant seen.size == step - 1 and every earlier in 1..step {
+      seen[earlier - 1] == house.votes(chain[earlier - 1], chain[earlier])
+    }
+
+    invariant seen.all_distinct(it => it)
+
+    votes = house.votes(chain[step - 1], chain[step])
+    if seen.has(votes) { return true }
+    seen.push(votes)
   }
 
   false

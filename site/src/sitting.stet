@@ -165,6 +165,9 @@ pub fn Sitting.motions_astray(self) -> Int {
 
     decreases earlier.motions.size
 
+    // Every session can be won from its start, so there's still a motion to take back.
+    prove earlier.was_winnable_at(0)
+    prove earlier.motions.size > 0
     earlier.take_back()
   }
 
