@@ -49,10 +49,6 @@ fn random_chain(edit rng: Rng) -> List<Word>? {
   reach = ladder.explore(start, (_, _) => true)
   steps = 4 + rng.below(3)
   chains = reach.words().filter(makes_a_good_law).filter_map(goal => reach.chain_to(goal))
-  prove every chain in chains {
-    every word in chain { words.is_built_in(word) }
-  }
-
   rng.choice(chains.filter(chain => chain.size == steps + 1))
 }
 

@@ -89,6 +89,7 @@ pub fn explore(start: Word, allows: fn(Word, Word) -> Bool) -> Reach {
   Reach { chains }
 }
 
+// The chains are in order of size, and those that are still waiting differ by one word at most.
 spec fn is_nearest_first(chains: Map<Word, List<Word>>, done: Int) -> Bool {
   every later in 0..chains.size {
     every earlier in 0..later {
@@ -98,6 +99,7 @@ spec fn is_nearest_first(chains: Map<Word, List<Word>>, done: Int) -> Bool {
   }
 }
 
+// Each step from the first `done` words leads to a word that's found, at most one further away.
 spec fn are_followed(
   chains: Map<Word, List<Word>>,
   done: Int,
@@ -112,6 +114,7 @@ spec fn are_followed(
   }
 }
 
+// Once every word has been followed, no chain can get out of those found, or get ahead of them.
 proof fn misses_nothing(
   chains: Map<Word, List<Word>>,
   chain: [Word],

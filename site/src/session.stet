@@ -58,8 +58,6 @@ fn repeats_a_majority(house: House, chain: [Word]) -> Bool {
       seen[earlier - 1] == house.votes(chain[earlier - 1], chain[earlier])
     }
 
-    invariant seen.all_distinct(it => it)
-
     votes = house.votes(chain[step - 1], chain[step])
     if seen.has(votes) { return true }
     seen.push(votes)

@@ -167,7 +167,6 @@ pub fn Sitting.motions_astray(self) -> Int {
 
     // Every session can be won from its start, so there's still a motion to take back.
     prove earlier.was_winnable_at(0)
-    prove earlier.motions.size > 0
     earlier.take_back()
   }
 

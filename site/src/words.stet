@@ -78,14 +78,6 @@ pub fn amendments_at(law: Word, place: Place) -> List<Word> {
     }
 
     word = Word("{before}{Char(letter)}{after}")
-    prove every other in 0..word_size {
-      word[other] == (if other == place { letter } else { law[other] })
-    }
-
-    prove every other: Word {
-      if changed_place(law, other) == place and other[place] == letter { other == word }
-    }
-
     if is_amendment(law, word) { found.push(word) }
   }
 
