@@ -36,28 +36,58 @@ It's written in Stet, whose pages are experimental, and it has been tried only i
 - The Speaker says when the goal is out of reach. Taking a motion back refunds it.
 - A win earns a seal, another for the fewest motions, and a third for no hints and nothing taken
   back. Starting again wipes the slate, and the best count is kept.
-- A snap session is made from its number, so changing the word list or `election.stet` changes it.
+- A number always gives the same session, since that's all that an address or a save has. Changing
+  the word list, `election.stet` or the order of the search would break that.
+- A snap session gets 100 attempts at a house. If they all fail, a set session stands in for it.
+
+The rule about different majorities came after the first release, and about one snap session in nine
+was drawn again to meet it. An older address for one of those opens a new puzzle, and its saved
+motions are dropped unless they're in order there. Sessions 7 and 11 got slightly different banners,
+which carry and defeat the same motions as before.
 
 ## What's proved
 
-- Every session, set or snap, has a chain of one-letter amendments that all carry, and that reaches
-  the goal within the allotted motions. Every rider scores its goal below its opening law, so the
-  direct jump loses. Both hold because each session is checked as it's made, and it's proved that
-  one that fails the check can't be made.
-- A proposal is accepted exactly when the game is undecided and the word is an amendment of the law.
-  It then uses one motion, and becomes law exactly when five or more riders score it strictly
-  higher. A refused one changes nothing, and a game never holds more motions than were allotted.
-- No session can be won in one motion, and every rider votes against some step of any win.
-- The house never carries both a change and its direct repeal.
+Unless a line says that something ends or can't panic, its proof is about calls that return.
+
+- **Scores.** A banner has six different letters, and scores a word by the points above. The house
+  never carries both a change and its direct repeal.
+- **Words.** A law's amendments are exactly the listed words that differ from it in one place.
+- **Sessions.** Every session, set or snap, has a chain of amendments that all carry, each with a
+  different majority, and that reaches the goal. No chain is shorter, and the session allots three
+  motions more. Every rider scores the goal below the opening law, so the direct jump loses. The
+  majorities and the goal's scores are checked as each session is made, and it's proved that one that
+  fails can't be made.
+- **Making them.** That ends for every number, and the attempts at a snap session can't panic.
+- **The search** ends, finds a chain whenever there is one, and finds a shortest one.
+- **Motions.** A proposal is accepted exactly when the game is undecided and the word is an amendment
+  of the law. It then uses one motion, and becomes law exactly when five or more riders score it
+  strictly higher. A refused one changes nothing.
+- **The end.** A game is won exactly when the law is the goal, and otherwise lost exactly when the
+  motions run out. No win takes one motion, or fewer than the session's chain, and every rider votes
+  against some step of it.
+- **Hints.** There's a hint exactly when a game that isn't won yet still can be. It begins a shortest
+  chain, carries, and leaves the goal in reach. The count of motions to take back is the least that
+  brings the goal in reach.
+- **Taking back** strikes just the latest motion, refunds it, restores its law and counts as help.
+- **Seals.** Enacted is for any win, Swift for one in the fewest motions, and Unaided for one with no
+  help on record. No motion, taking back or fresh start lowers the best count.
+- **Saves.** A save reads back from JSON, and replays to the very motions that were saved. Even a
+  forged one replays to a game that keeps the rules, though its best count and its record of help are
+  taken on trust. No two sessions share a storage key.
 
 ## What's only tested
 
-- How a banner scores a word, looking a word up in the list, and when a game counts as over. The
-  proofs rely on all three.
-- That making a session succeeds. That's tried for the twelve set ones and some thirty snap ones.
-- The search behind the hints, the "out of reach" warning and the fewest motions.
-- Seals, saving, and all that the page shows and does. The sound is run in a test, but nobody has
-  listened to it.
+- That each of the twelve set sessions can be made, and that a snap one needs no stand-in. A single
+  run over the 99,000 numbers that the page picks at random, and each date from 2027 to 2036, found
+  none that took more than ten attempts.
+- That a number keeps its session. pinned_sessions.txt has 45 of them, and other tests pin the word
+  list as it's read from words.txt, the rows that a banner may not spell, and an old save.
+- That following the hints from the start gives the session's own chain, and so its different
+  majorities.
+- All that the page shows and does: that each button reaches the right rule, that a hint is recorded
+  as help, what the Speaker says, and the browser's storage. Some tests play the page beside a plain
+  model of the game, which is in model.tests.
+- The sound is run in a test, but nobody has listened to it.
 
 ## The code
 
@@ -65,7 +95,7 @@ It's all in site/src.
 
 | Files | What they have |
 |-|-|
-| words, house, session, sitting | The rules, and the claims about them |
+| words, house, session, sitting | The rules |
 | ladder, election, docket | The search for chains, the making of houses, and the list of sessions |
 | progress, scene, game | What's saved, and the state of play |
 | speaker, wording, herald | What's said and heard |
