@@ -1,7 +1,7 @@
 import random
 import test_tabs { BrowserTab, css, open_tab, wait }
 import ./model { Model, neighbors }
-import ./steps { allowance, detail, law, put, text_of }
+import ./steps { allowance, detail, law, put, text_of, work_to_play }
 
 with test_tabs
 
@@ -10,6 +10,41 @@ test "a sitting outlasts a reload" {
   put(tab, "PORK CORK")
   tab.reload()
   expect law(tab) == "CORK" and allowance(tab) == "8 motions left"
+}
+
+test "a reload while the riders gallop doesn't undo the vote" {
+  tab = open_tab("/")
+  tab.click("PORK")
+  tab.click("Call the vote")
+  wait(1500ms)
+  tab.reload()
+  expect allowance(tab) == "9 motions left"
+  put(tab, work_to_play)
+  expect text_of(tab, ".awards b") == "Enacted Not swift Unaided"
+}
+
+test "a hint in another tab doesn't undo a vote that's under way" {
+  (tab, other) = (open_tab("/"), open_tab("/"))
+  tab.click("CORK")
+  tab.click("Call the vote")
+  wait(1s)
+  other.click("Hint")
+  wait(5s)
+  expect law(tab) == "CORK" and allowance(tab) == "9 motions left"
+}
+
+test "a vote that was left in the middle doesn't turn up after a fresh start" {
+  tab = open_tab("/?session=2")
+  tab.click("Sessions")
+  tab.click(css(".bill:first-child"))
+  put(tab, "PORK")
+  tab.click("CORK")
+  tab.click("Call the vote")
+  tab.back()
+  tab.forward()
+  tab.click("Start again")
+  wait(5s)
+  expect law(tab) == "WORK" and allowance(tab) == "10 motions left"
 }
 
 // Other tests of snap sessions run as native code, and this runs the JavaScript that's shipped.
