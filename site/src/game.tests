@@ -1,7 +1,7 @@
 import random
 import test_tabs { BrowserTab, css, open_tab, wait }
 import ./model { Model, neighbors }
-import ./steps { allowance, detail, law, put, text_of, work_to_play }
+import ./steps { allowance, call_vote, detail, law, put, text_of, work_to_play }
 
 with test_tabs
 
@@ -14,8 +14,7 @@ test "a sitting outlasts a reload" {
 
 test "a reload while the riders gallop doesn't undo the vote" {
   tab = open_tab("/")
-  tab.click("PORK")
-  tab.click("Call the vote")
+  call_vote(tab, "PORK")
   wait(1500ms)
   tab.reload()
   expect allowance(tab) == "9 motions left"
@@ -25,8 +24,7 @@ test "a reload while the riders gallop doesn't undo the vote" {
 
 test "a hint in another tab doesn't undo a vote that's under way" {
   (tab, other) = (open_tab("/"), open_tab("/"))
-  tab.click("CORK")
-  tab.click("Call the vote")
+  call_vote(tab, "CORK")
   wait(1s)
   other.click("Hint")
   wait(5s)
@@ -38,8 +36,7 @@ test "a vote that was left in the middle doesn't turn up after a fresh start" {
   tab.click("Sessions")
   tab.click(css(".bill:first-child"))
   put(tab, "PORK")
-  tab.click("CORK")
-  tab.click("Call the vote")
+  call_vote(tab, "CORK")
   tab.back()
   tab.forward()
   tab.click("Start again")
@@ -98,19 +95,20 @@ test "the game goes on when nothing can be saved" {
 
 type Move = any_word | losing_word | best_word | hint | take_back | retreat | start_again | reload
 
-// Makes the move in both the page and the model, if the model says that it can be made.
+// Makes the move in both the page and the model, if the model says that it can be made. It doesn't
+// wait for the riders.
 fn make(move: Move, tab: BrowserTab, edit plain: Model, edit rng: random.Rng) {
   match move {
     :any_word | :losing_word if not plain.is_over() => {
       var offered = neighbors(plain.law()).filter(word => tab.is_enabled(word))
       if move == :losing_word { offered.retain(word => plain.ayes(plain.law(), word) < 5) }
       word = rng.choice(offered) else return
-      put(tab, word)
+      call_vote(tab, word)
       plain.put(word)
     }
     :best_word => {
       word = rng.choice(plain.best_words()) else return
-      put(tab, word)
+      call_vote(tab, word)
       plain.put(word)
     }
     :hint if not plain.best_words().is_empty() => {
@@ -118,7 +116,6 @@ fn make(move: Move, tab: BrowserTab, edit plain: Model, edit rng: random.Rng) {
       word = text_of(tab, "[aria-pressed=true] .word")
       expect plain.best_words().has(word)
       tab.click("Call the vote")
-      wait(2s)
       plain.was_helped = true
       plain.put(word)
     }
@@ -156,8 +153,32 @@ fn expect_to_agree(tab: BrowserTab, plain: Model) {
   tab.click("Close")
 }
 
+// What the player does after a move. Only `patience` lets the riders arrive.
+type Sequel = patience | reload_at_once | reload_late | leave_and_return | turn_to_another_session
+
+fn follow_with(sequel: Sequel, tab: BrowserTab) {
+  match sequel {
+    :patience => wait(2s)
+    :reload_at_once => tab.reload()
+    :reload_late => {
+      wait(field.division_time - 10ms)
+      tab.reload()
+    }
+    :leave_and_return => {
+      address = tab.address()
+      tab.visit("/?session=3")
+      tab.visit(address)
+    }
+    :turn_to_another_session => {
+      tab.click("Sessions")
+      tab.click(css(".bill:last-child"))
+      tab.back()
+    }
+  }
+}
+
 // Plays the second session, and returns the model as it ends up.
-fn play_beside_model(moves: [Move]) -> Model {
+fn play_beside_model(moves: [Move], sequel: Sequel = :patience) -> Model {
   tab = open_tab("/?session=2")
   var plain = Model {
     start: "LEAD",
@@ -168,7 +189,12 @@ fn play_beside_model(moves: [Move]) -> Model {
   var rng = random.new(1)
   for move in moves {
     make(move, tab, edit plain, edit rng)
+    saved = tab.stored(:local, "session-2")
+    follow_with(sequel, tab)
     expect_to_agree(tab, plain)
+
+    // All that a move changes is saved by the press itself.
+    expect tab.stored(:local, "session-2") == saved
   }
 
   plain
@@ -187,6 +213,16 @@ test "the page agrees with a plain model through a loss, and back to a win" {
     List.filled(6, Move.losing_word) + [:take_back, :retreat, :hint, :hint, :hint]
   )
   expect plain.law() == "GOLD" and plain.motions_left() == 0
+}
+
+test "each kind of move counts, however soon the player leaves" {
+  set_time_limit(180s)
+  to_a_loss = List.filled(6, Move.losing_word)
+  plain = play_beside_model(
+    to_a_loss + [:take_back, :retreat, :hint, :start_again, :best_word, :best_word, :best_word],
+    sequel: each(Sequel.all.filter(sequel => sequel != :patience)),
+  )
+  expect plain.most_seals == 3
 }
 
 test "the page agrees with a plain model through random play" {

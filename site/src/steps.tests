@@ -3,11 +3,15 @@ import test_tabs { BrowserTab, css, wait }
 
 pub const work_to_play = "CORK COOK COOP CLOP PLOP PLOY PLAY"
 
+pub fn call_vote(tab: BrowserTab, word: Str) {
+  tab.click(word)
+  tab.click("Call the vote")
+}
+
 // Proposes each word in turn, and waits for its vote.
 pub fn put(tab: BrowserTab, proposals: Str) {
   for word in proposals.words() {
-    tab.click(word)
-    tab.click("Call the vote")
+    call_vote(tab, word)
     wait(2s)
   }
 }
