@@ -33,6 +33,7 @@ It's written in Stet, whose pages are experimental, and it has been tried only i
 - "A different majority each time" means that no two steps of a session's shortest chain have the
   very same ayes. It's a promise to the player, who may still win by using a majority twice.
  A session allots three more than its shortest chain.
+- A vote counts from the moment that it's called, even if the player leaves as the riders gallop.
 - The Speaker says when the goal is out of reach. Taking a motion back refunds it.
 - A win earns a seal, another for the fewest motions, and a third for no hints and nothing taken
   back. Starting again wipes the slate, and the best count is kept.

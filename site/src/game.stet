@@ -15,12 +15,16 @@ pub helper game(number: docket.Number) {
 
   var business: Scene? = none
 
+  // A vote is saved as it's called, but the page goes on showing this until the riders arrive.
+  var before_vote: Progress? = none
+  live shown = @before_vote else @saved.value
+
   pub live session = docket.session_for(number)
-  pub live sitting = @saved.value.sitting(@session)
-  pub live seals = @saved.value.seals(@session)
+  pub live sitting = @shown.sitting(@session)
+  pub live seals = @shown.seals(@session)
   pub live hint = @sitting.best_word()
   pub live has_begun = not @sitting.motions.is_empty()
-  pub live can_start_again = @has_begun or @saved.value.was_helped
+  pub live can_start_again = @has_begun or @shown.was_helped
 
   // While there's no new business, the riders stay where the latest vote left them.
   pub live scene: Scene =
@@ -37,10 +41,11 @@ pub helper game(number: docket.Number) {
     skip if running
 
     :drafted(motion) = copy @scene else return
-    await divide(motion)
     current = copy @session
+    @before_vote = @saved.value
     @saved.change(it => it.propose(current, motion))
-    @business = none
+    await divide(motion)
+    clear_business()
     herald.sound(call_after(motion))
 
     // The button that had the focus is now gone or disabled.
@@ -94,6 +99,11 @@ pub helper game(number: docket.Number) {
   fn drop_business() {
     call_vote.stop()
     try_direct_jump.stop()
+    clear_business()
+  }
+
+  fn clear_business() {
     @business = none
+    @before_vote = none
   }
 }

@@ -66,11 +66,34 @@ test "when two tabs vote at once, only the first motion counts" {
   second.click("PORK")
   first.click("Call the vote")
   wait(500ms)
-  second.click("Call the vote")
+  expect second.is_disabled("Call the vote")
   wait(5s)
   for tab in [first, second] {
     expect law(tab) == "CORK" and allowance(tab) == "9 motions left"
   }
+}
+
+test "a vote lapses if another tab has changed the law, and this one hasn't heard yet" {
+  tab = open_tab("/")
+  tab.click("PORK")
+  tab.store(:local, "session-1", `{"proposals":["CORK"]}`, is_heard: false)
+  tab.click("Call the vote")
+  wait(5s)
+  expect law(tab) == "CORK" and allowance(tab) == "9 motions left"
+  put(tab, "COOK")
+  expect law(tab) == "COOK"
+}
+
+test "a win isn't shown until the riders arrive" {
+  tab = open_tab("/?session=2")
+  put(tab, "LOAD GOAD")
+  call_vote(tab, "GOLD")
+  wait(1500ms)
+  expect law(tab) == "GOAD" and allowance(tab) == "4 motions left"
+  expect tab.count(css(".entry")) == 2 and tab.count(css(".awards, .startled")) == 0
+  wait(500ms)
+  expect law(tab) == "GOLD" and allowance(tab) == "3 motions left"
+  expect tab.count(css(".entry")) == 3 and tab.count(css(".awards, .startled")) == 10
 }
 
 test "a save that's damaged or forged changes no law" {

@@ -67,7 +67,7 @@ pub fn Progress.seals(self, session: Session) -> List<Seal> {
   })
 }
 
-// A vote takes a while, so the motion lapses if the law has changed since it was put.
+// The motion lapses if the law has changed since it was drafted, as it may have in another tab.
 pub fn Progress.propose(edit self, session: Session, motion: Motion) {
   spec before = (old self).sitting(session)
   spec is_in_order = before.outcome() == :undecided
