@@ -20,6 +20,14 @@ test "the Speaker is in sight on a laptop without scrolling" {
   expect speaker.y + speaker.height <= 640.0
 }
 
+test "a word that's reached by Tab isn't behind the Speaker in a small window" {
+  tab = open_tab("/?session=5")
+  tab.resize(800, 600)
+  tab.focus("Hint")
+  while not tab.is_focused("RATE") { tab.press("tab") }
+  expect not tab.bounding_box("RATE").overlaps(tab.bounding_box(css(".speaker")))
+}
+
 test "no order of presses makes the page panic" {
   set_time_limit(180s)
   open_tab("/").run_random_steps(150)
