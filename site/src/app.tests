@@ -1,5 +1,5 @@
-import test_tabs { css, open_tab }
-import ./steps { put, work_to_play }
+import test_tabs { BrowserTab, css, open_tab }
+import ./steps { put, text_of, work_to_play }
 
 with test_tabs
 
@@ -26,6 +26,38 @@ test "a word that's reached by Tab isn't behind the Speaker in a small window" {
   tab.focus("Hint")
   while not tab.is_focused("RATE") { tab.press("tab") }
   expect not tab.bounding_box("RATE").overlaps(tab.bounding_box(css(".speaker")))
+}
+
+// Tabs from the masthead to the page's last button and back, and returns the buttons that had the
+// focus while they weren't wholly in sight.
+fn hidden_stops(tab: BrowserTab, height: Int) -> List<Text> {
+  var hidden = List<Text>()
+  buttons = tab.count(css("main button:enabled"))
+  tab.focus("Sound")
+  for key in List.filled(buttons, "tab") + List.filled(buttons - 1, "shift+tab") {
+    tab.press(key)
+    box = tab.bounding_box(css("main button:focus"))
+    covers = tab.bounding_boxes(css(".tapestry, .speaker:not(:focus-within)"))
+
+    // The browser scrolls by whole pixels.
+    if box.y < -1.0 or box.y + box.height > F64(height + 1) or covers.any(it => it.overlaps(box)) {
+      hidden.push(text_of(tab, ":focus"))
+    }
+  }
+
+  hidden
+}
+
+// Each layout is tried in short windows. The page is at its longest when there are many words to
+// choose from, as there are for HATE, and after a win.
+test "whichever button has the focus is in sight" {
+  set_time_limit(120s)
+  (width, height) = each((320, 640), (500, 620), (375, 553), (844, 390), (956, 400), (1280, 640))
+  tab = open_tab("/?session=5")
+  tab.resize(width, height)
+  expect hidden_stops(tab, height) == []
+  put(tab, "DATE DOTE DOVE LOVE")
+  expect hidden_stops(tab, height) == []
 }
 
 test "no order of presses makes the page panic" {
