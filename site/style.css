@@ -25,9 +25,14 @@ html, body { background: #f8f1de; color: var(--ink) }
 :where(button:not(.primary, .ghost), .button) { border: 1px solid var(--rule); background: var(--paper); color: var(--ink) }
 :where(button:enabled, .button):hover { border-color: var(--ink) }
 
-/* This keeps whatever has the focus clear of the field and the Speaker, which stick to the edges. */
+/* This keeps whatever has the focus clear of the field and the Speaker, which stick to the edges.
+   The Speaker's own focus needs no room, and would scroll the page to find some. */
+@media (max-width: 940px) {
+  html:not(:has(.speaker:focus-within)) { scroll-padding-bottom: 140px }
+}
+
 @media (max-width: 500px) and (min-height: 620px) {
-  html { scroll-padding-block: 74vw 120px }
+  html { scroll-padding-top: 74vw }
 }
 
 @media (prefers-reduced-motion: reduce) {

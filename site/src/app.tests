@@ -1,5 +1,5 @@
-import test_tabs { BrowserTab, css, open_tab }
-import ./steps { put, text_of, work_to_play }
+import test_tabs { BrowserTab, css, open_tab, wait }
+import ./steps { call_vote, put, text_of, work_to_play }
 
 with test_tabs
 
@@ -37,10 +37,11 @@ fn hidden_stops(tab: BrowserTab, height: Int) -> List<Text> {
   for key in List.filled(buttons, "tab") + List.filled(buttons - 1, "shift+tab") {
     tab.press(key)
     box = tab.bounding_box(css("main button:focus"))
-    covers = tab.bounding_boxes(css(".tapestry, .speaker:not(:focus-within)"))
+    is_covered = tab.count(css(".papers :focus")) > 0
+      and tab.bounding_boxes(css(".tapestry, .speaker")).any(cover => cover.overlaps(box))
 
     // The browser scrolls by whole pixels.
-    if box.y < -1.0 or box.y + box.height > F64(height + 1) or covers.any(it => it.overlaps(box)) {
+    if box.y < -1.0 or box.y + box.height > F64(height + 1) or is_covered {
       hidden.push(text_of(tab, ":focus"))
     }
   }
@@ -58,6 +59,16 @@ test "whichever button has the focus is in sight" {
   expect hidden_stops(tab, height) == []
   put(tab, "DATE DOTE DOVE LOVE")
   expect hidden_stops(tab, height) == []
+}
+
+test "a win doesn't scroll the riders out of sight" {
+  tab = open_tab("/?session=2")
+  tab.resize(768, 1024)
+  put(tab, "LOAD GOAD")
+  call_vote(tab, "GOLD")
+  before = tab.bounding_box(css(".tapestry"))
+  wait(2s)
+  expect tab.is_focused(css(".speaker")) and tab.bounding_box(css(".tapestry")) == before
 }
 
 test "no order of presses makes the page panic" {

@@ -1,7 +1,8 @@
 .chamber { display: grid; grid-template-columns: minmax(0, 1fr) 420px; gap: 18px; align-items: start }
 
-/* The banners stay in sight beside a long list of words. */
-.floor { position: sticky; top: 8px; box-shadow: 0 4px 18px #54402f40 }
+/* The banners stay in sight beside a long list of words. A window that's too short for the whole
+   floor, which is then 502px tall at most, loses the top of it and keeps the Speaker. */
+.floor { position: sticky; top: min(8px, 100dvh - 502px); box-shadow: 0 4px 18px #54402f40 }
 .papers { display: grid; gap: 12px; min-width: 0 }
 
 .speaker {
