@@ -71,6 +71,18 @@ test "a win doesn't scroll the riders out of sight" {
   expect tab.is_focused(css(".speaker")) and tab.bounding_box(css(".tapestry")) == before
 }
 
+test "the next session can be tapped straight after a win on a phone" {
+  tab = open_tab("/?session=2")
+  tab.resize(390, 800)
+  put(tab, "LOAD GOAD GOLD")
+  tab.scroll_by(css(".tapestry"), 0.0, -2000.0)
+
+  // This fails if anything else is at that point.
+  tab.point_at("Next session", 20.0, 20.0)
+  tab.click("Next session")
+  expect tab.address() == "/?session=3"
+}
+
 test "no order of presses makes the page panic" {
   set_time_limit(180s)
   open_tab("/").run_random_steps(150)
