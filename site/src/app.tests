@@ -83,6 +83,29 @@ test "the next session can be tapped straight after a win on a phone" {
   expect tab.address() == "/?session=3"
 }
 
+// Between them, the games have each thing that the papers can show.
+test "the papers pass behind the Speaker, however far they're scrolled" {
+  set_time_limit(120s)
+  tab = open_tab("/?session=5")
+  tab.resize(each(390, 768), 620)
+  put(tab, each("", "GATE", "GATE DATE DOTE DOVE LOVE"))
+
+  // With the focus anywhere else, pointing at the Speaker would scroll the page.
+  speaker = css(".speaker")
+  tab.focus(speaker)
+  tab.scroll_by(speaker, 0.0, -2000.0)
+  expect tab.bounding_box(css(".masthead")).y >= 0.0
+  loop {
+    (box, papers) = (tab.bounding_box(speaker), tab.bounding_box(css(".papers")))
+
+    // If something else is at a point, the step scrolls to get past it, or fails.
+    for x in [0.1, 0.5, 0.9] { tab.point_at(speaker, box.width * x, box.height / 2.0) }
+    expect tab.bounding_box(css(".papers")) == papers
+    if papers.y + papers.height <= box.y { break }
+    tab.scroll_by(speaker, 0.0, 40.0)
+  }
+}
+
 test "no order of presses makes the page panic" {
   set_time_limit(180s)
   open_tab("/").run_random_steps(150)
