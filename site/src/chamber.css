@@ -3,7 +3,9 @@
 /* The banners stay in sight beside a long list of words. A window that's too short for the whole
    floor, which is then 502px tall at most, loses the top of it and keeps the Speaker. */
 .floor { position: sticky; top: min(8px, 100dvh - 502px); box-shadow: 0 4px 18px #54402f40 }
-.papers { display: grid; gap: 12px; min-width: 0 }
+
+/* The papers are one layer, which passes behind whatever sticks to the window's edges. */
+.papers { display: grid; gap: 12px; min-width: 0; isolation: isolate }
 
 .speaker {
   display: flex;
@@ -28,7 +30,7 @@
   .chamber { display: flex; flex-direction: column; align-items: stretch; gap: 10px }
   .floor { display: contents }
   .tapestry, .speaker { margin-inline: calc(-1 * var(--gutter)) }
-  .speaker { position: sticky; bottom: 0; order: 1; gap: 8px; padding: 8px 10px; font-size: 0.85rem }
+  .speaker { position: sticky; bottom: 0; z-index: 1; order: 1; gap: 8px; padding: 8px 10px; font-size: 0.85rem }
 }
 
 @media (max-width: 500px) and (min-height: 620px) {
