@@ -1,5 +1,9 @@
 // Makes up new sessions. It picks a chain of words, and then alters the banners at random until the
 // house would follow that chain to a word that nobody wants. `Session.of` has the last say.
+//
+// A seed has to keep its session when Stet is upgraded. So this draws only with `below` and
+// `float`, whose results `random` promises not to change. It makes no such promise for `choice` or
+// `chance`.
 import random { Rng }
 import ./house { Banner, House, banner_size, majority, rider_count }
 import ./ladder
@@ -45,11 +49,15 @@ fn random_chain(edit rng: Rng) -> List<Word>? {
     5 <= chain.size <= 7 and every word in chain { words.is_built_in(word) }
   }
 
-  start = try rng.choice(words.all().filter(makes_a_good_law))
+  start = try pick(edit rng, words.all().filter(makes_a_good_law))
   reach = ladder.explore(start, (_, _) => true)
   steps = 4 + rng.below(3)
   chains = reach.words().filter(makes_a_good_law).filter_map(goal => reach.chain_to(goal))
-  rng.choice(chains.filter(chain => chain.size == steps + 1))
+  pick(edit rng, chains.filter(chain => chain.size == steps + 1))
+}
+
+fn pick<T: Copy>(edit rng: Rng, items: [T]) -> T? {
+  if items.is_empty() { none } else { items[rng.below(items.size)] }
 }
 
 // A plural will do along the way, but it's a dull thing to campaign for.
@@ -67,7 +75,7 @@ pub fn elect(edit rng: Rng, chain: [Word]) -> House? {
   var least = shortfall(best, chain)
   for _ in 0..max_alterations {
     var altered = copy best
-    letter = random_letter(edit rng, if rng.chance(0.6) { chain } else { words.all() })
+    letter = random_letter(edit rng, if rng.float() < 0.6 { chain } else { words.all() })
     altered.banners[rng.below(rider_count)].sew(rng.below(banner_size), letter)
     missing = shortfall(altered, chain)
     if missing == 0 { return altered }
