@@ -89,6 +89,8 @@ pub fn House.votes(self, law: Word, word: Word) -> List<Bool> {
 }
 
 pub fn House.ayes(self, law: Word, word: Word) -> Int {
+  claim result == @banners.count(banner => banner.score(word) > banner.score(law))
+
   @banners.count(banner => banner.votes_aye(law, word))
 }
 

@@ -14,6 +14,23 @@ pub fn Motion.swap(self) -> Swap? {
   Swap { struck: @law[place], inserted: @word[place] }
 }
 
+// The Speaker tells the player to compare just those two letters, and that never misleads.
+pub proof fn two_letters_decide(motion: Motion, banner: Banner) {
+  require words.is_amendment(motion.law, motion.word)
+  claim motion.swap() is some(swap)
+    and banner.votes_aye(motion.law, motion.word)
+      == (banner.worth(swap.inserted) > banner.worth(swap.struck))
+
+  place = words.changed_place(motion.law, motion.word) else return
+  one_letter_counts(motion.law, motion.word, place, letter => banner.worth(letter))
+}
+
+proof fn one_letter_counts(law: Word, word: Word, place: words.Place, worth: fn(u8) -> Int) {
+  require words.changed_place(law, word) == place
+  claim worth(word[0]) + worth(word[1]) + worth(word[2]) + worth(word[3]) - worth(word[place])
+    == worth(law[0]) + worth(law[1]) + worth(law[2]) + worth(law[3]) - worth(law[place])
+}
+
 pub type Outcome = undecided | won | lost
 
 pub type Sitting { pub readonly session: Session, pub readonly motions: List<Motion> }
@@ -95,6 +112,10 @@ pub fn Sitting.take_back(edit self) {
 pub fn Sitting.laws(self) -> List<Word> {
   claim is_winning_chain(@session.house, result, @session.start, @law())
   claim result.size == 1 + @motions.count(motion => @session.house.carries(motion.law, motion.word))
+  claim result[1..]
+    == @motions
+      .filter(motion => @session.house.carries(motion.law, motion.word))
+      .map(motion => motion.word)
 
   var laws: List<Word> = [@session.start]
   for count, motion in @motions {
