@@ -15,6 +15,26 @@ It's written in Stet, whose pages are experimental, and it has been tried only i
     stet prove
     stet release        # writes the site to site/dist
 
+## Questions for the owner
+
+SPEC.md doesn't settle these. Each says what the game does now, and then what it could do.
+
+1. **Should a player have to use a different majority each time?** They needn't. Session 11 is won by
+   SLOT, CLOT, COOT, COAT, COST, CAST and FAST, which uses one twice. Ten of the twelve set sessions
+   have such a win, and about half of the snap ones. A repeat could be defeated, or cost a seal.
+2. **Should the direct jump lose from every law on the way?** It loses from the opening one, and
+   can't be put later. But in session 5 the house would carry LATE to LOVE, and about one session in
+   four has such a law. Ruling that out would mean drawing those again.
+3. **Should hints still count after Start again?** They're forgotten, so a player can copy them and
+   earn Unaided. The record of help could be kept for good.
+4. **Should Next session follow a daily one with tomorrow's?** It opens the next number, which is
+   usually tomorrow's date, and so spoils that puzzle. It could open one at random.
+5. **Should more banners be refused?** Ten rows are. Abbreviations such as FCK aren't, and about one
+   snap session in 400 has a swear word or a slur running across a banner's two rows, as 151 does.
+   Refusing those would give their addresses new puzzles.
+6. **Should a save from a redrawn session be set aside?** Its record of help carries over to the new
+   puzzle, and costs Unaided until Start again. Saves could name their puzzle from now on.
+
 ## The rules
 
 - A motion is a built-in word that differs from the law by one letter.
@@ -30,9 +50,9 @@ It's written in Stet, whose pages are experimental, and it has been tried only i
 - The "direct jump" is from the session's opening law, since the last step of any win is also a jump
   to the goal. "Nobody wanted" is taken at its word: all nine riders score the goal lower. The jump
   can be tried before the first motion, as a straw poll that costs nothing.
-- "A different majority each time" means that no two steps of a session's shortest chain have the
-  very same ayes. It's a promise to the player, who may still win by using a majority twice.
- A session allots three more than its shortest chain.
+- "A different majority each time" means that a session has a shortest chain in which no two steps
+  have the very same ayes. It's a promise to the player, who may still win by using a majority twice.
+- A defeated motion is spent too. A session allots three more than its shortest chain.
 - A vote counts from the moment that it's called, even if the player leaves as the riders gallop.
 - The Speaker says when the goal is out of reach. Taking a motion back refunds it.
 - A win earns a seal, another for the fewest motions, and a third for no hints and nothing taken
@@ -51,7 +71,8 @@ which carry and defeat the same motions as before.
 Unless a line says that something ends or can't panic, its proof is about calls that return.
 
 - **Scores.** A banner has six different letters, and scores a word by the points above. The house
-  never carries both a change and its direct repeal.
+  never carries both a change and its direct repeal. The count of ayes is the number of riders who
+  gain, and a rider gains by an amendment exactly when they rate its new letter above the old one.
 - **Words.** A law's amendments are exactly the listed words that differ from it in one place.
 - **Sessions.** Every session, set or snap, has a chain of amendments that all carry, each with a
   different majority, and that reaches the goal. No chain is shorter, and the session allots three
@@ -65,7 +86,8 @@ Unless a line says that something ends or can't panic, its proof is about calls 
   strictly higher. A refused one changes nothing.
 - **The end.** A game is won exactly when the law is the goal, and otherwise lost exactly when the
   motions run out. No win takes one motion, or fewer than the session's chain, and every rider votes
-  against some step of it.
+  against some step of it. The laws that the reckoning is given are the opening one and then those
+  that were carried, in order.
 - **Hints.** There's a hint exactly when a game that isn't won yet still can be. It begins a shortest
   chain, carries, and leaves the goal in reach. The count of motions to take back is the least that
   brings the goal in reach.
@@ -84,7 +106,9 @@ Unless a line says that something ends or can't panic, its proof is about calls 
 - That a number keeps its session. pinned_sessions.txt has 45 of them, and other tests pin the word
   list as it's read from words.txt, the rows that a banner may not spell, and an old save.
 - That following the hints from the start gives the session's own chain, and so its different
-  majorities.
+  majorities. After a detour, a hint may repeat one.
+- That each move is saved by the press that makes it.
+- That the focused button is in sight, and that nothing covers the Speaker, at a few sizes of window.
 - All that the page shows and does: that each button reaches the right rule, that a hint is recorded
   as help, what the Speaker says, and the browser's storage. Some tests play the page beside a plain
   model of the game, which is in model.tests.
