@@ -1,6 +1,6 @@
 import test_tabs { css, open_tab, wait }
 import time
-import ./steps { allowance, law, put, text_of, work_to_play }
+import ./steps { allowance, banners, law, put, text_of, work_to_play }
 
 with test_tabs
 
@@ -42,6 +42,12 @@ test "a friend gets the same snap session from its address, and can win it" {
   }
 
   expect friend.is_visible("Next session")
+}
+
+test "a snap session that drew a swear word or a slur doesn't show it" {
+  (number, drawn) = each((151, "SHITNF"), (20270112, "TRAPEU"), (171, "TLSPIC"), (1660, "FCKAIP"))
+  tab = open_tab("/?session={number}")
+  expect banners(tab).size == 9 and not banners(tab).has(drawn)
 }
 
 test "today's session is numbered by the date" {

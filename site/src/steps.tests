@@ -21,3 +21,8 @@ pub fn law(tab: BrowserTab) -> Text { tab.texts(css(".tile")).join("") }
 pub fn headline(tab: BrowserTab) -> Text { text_of(tab, ".speaker strong") }
 pub fn detail(tab: BrowserTab) -> Text { text_of(tab, ".speaker p span") }
 pub fn allowance(tab: BrowserTab) -> Text { text_of(tab, ".allowance") }
+
+// Each rider's six letters, in the order of their seats.
+pub fn banners(tab: BrowserTab) -> List<Text> {
+  tab.texts(css(".initial")).chunks(6).map(letters => letters.join(""))
+}
