@@ -1,4 +1,5 @@
 // A session is one puzzle: a house, a law, a goal and a number of motions.
+import ./decorum
 import ./house { House }
 import ./ladder
 import ./words { Word }
@@ -21,6 +22,8 @@ pub type Session {
   // The direct jump would lose, and indeed nobody wants it.
   claim not @house.carries(@start, @goal)
   claim every banner in @house.banners { banner.score(@goal) < banner.score(@start) }
+  // No banner spells a refused word.
+  claim every banner in @house.banners { not decorum.is_refused(banner) }
 
 // Allots `spare` motions more than the shortest chain needs. Returns none if there's no chain, if
 // the one that's found uses a majority twice, or if any rider likes the goal as well as the start.
