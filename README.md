@@ -29,10 +29,7 @@ SPEC.md doesn't settle these. Each says what the game does now, and then what it
    earn Unaided. The record of help could be kept for good.
 4. **Should Next session follow a daily one with tomorrow's?** It opens the next number, which is
    usually tomorrow's date, and so spoils that puzzle. It could open one at random.
-5. **Should more banners be refused?** Ten rows are. Abbreviations such as FCK aren't, and about one
-   snap session in 400 has a swear word or a slur running across a banner's two rows, as 151 does.
-   Refusing those would give their addresses new puzzles.
-6. **Should a save from a redrawn session be set aside?** Its record of help carries over to the new
+5. **Should a save from a redrawn session be set aside?** Its record of help carries over to the new
    puzzle, and costs Unaided until Start again. Saves could name their puzzle from now on.
 
 ## The rules
@@ -47,6 +44,10 @@ SPEC.md doesn't settle these. Each says what the game does now, and then what it
 
 - A banner has three loved letters, worth +3, +2 and +1, and three loathed ones, worth −1, −2 and −3.
   A word scores the sum of its four letters, so a repeated letter counts each time.
+- No session shows a refused banner. Read as six letters, the top row and then the bottom one, a
+  banner is refused if it has one of 18 words anywhere in it, or if a whole row is one of 11. Three
+  letters that only run across the rows are allowed. The lists are in decorum.stet, and they're
+  fixed, so other words may still turn up.
 - The "direct jump" is from the session's opening law, since the last step of any win is also a jump
   to the goal. "Nobody wanted" is taken at its word: all nine riders score the goal lower. The jump
   can be tried before the first motion, as a straw poll that costs nothing.
@@ -58,13 +59,13 @@ SPEC.md doesn't settle these. Each says what the game does now, and then what it
 - A win earns a seal, another for the fewest motions, and a third for no hints and nothing taken
   back. Starting again wipes the slate, and the best count is kept.
 - A number always gives the same session, since that's all that an address or a save has. Changing
-  the word list, `election.stet` or the order of the search would break that.
+  the word list, `election.stet`, `decorum.stet` or the order of the search would break that.
 - A snap session gets 100 attempts at a house. If they all fail, a set session stands in for it.
 
-The rule about different majorities came after the first release, and about one snap session in nine
-was drawn again to meet it. An older address for one of those opens a new puzzle, and its saved
-motions are dropped unless they're in order there. Sessions 7 and 11 got slightly different banners,
-which carry and defeat the same motions as before.
+Two rules came after the first release, and some snap sessions were drawn again to meet them: about
+one in nine for different majorities, and about one in 160 for refused banners. An older address for
+one of those opens a new puzzle, and its saved motions are dropped unless they're in order there.
+Sessions 7 and 11 got slightly different banners, which carry and defeat the same motions as before.
 
 ## What's proved
 
@@ -76,9 +77,10 @@ Unless a line says that something ends or can't panic, its proof is about calls 
 - **Words.** A law's amendments are exactly the listed words that differ from it in one place.
 - **Sessions.** Every session, set or snap, has a chain of amendments that all carry, each with a
   different majority, and that reaches the goal. No chain is shorter, and the session allots three
-  motions more. Every rider scores the goal below the opening law, so the direct jump loses. The
-  majorities and the goal's scores are checked as each session is made, and it's proved that one that
-  fails can't be made.
+  motions more. Every rider scores the goal below the opening law, so the direct jump loses. No
+  banner is refused, though which banners those are is only tested. The majorities, the goal's scores
+  and the banners are checked as each session is made, and it's proved that one that fails can't be
+  made.
 - **Making them.** That ends for every number, and the attempts at a snap session can't panic.
 - **The search** ends, finds a chain whenever there is one, and finds a shortest one.
 - **Motions.** A proposal is accepted exactly when the game is undecided and the word is an amendment
@@ -103,8 +105,9 @@ Unless a line says that something ends or can't panic, its proof is about calls 
 - That each of the twelve set sessions can be made, and that a snap one needs no stand-in. A single
   run over the 99,000 numbers that the page picks at random, and each date from 2027 to 2036, found
   none that took more than ten attempts.
-- That a number keeps its session. pinned_sessions.txt has 45 of them, and other tests pin the word
-  list as it's read from words.txt, the rows that a banner may not spell, and an old save.
+- That a number keeps its session. pinned_sessions.txt has 53 of them, and other tests pin the word
+  list as it's read from words.txt, and some old saves.
+- Which banners are refused. Each listed word and row is tried at each position.
 - That following the hints from the start gives the session's own chain, and so its different
   majorities. After a detour, a hint may repeat one.
 - That each move is saved by the press that makes it.
@@ -120,7 +123,7 @@ It's all in site/src.
 
 | Files | What they have |
 |-|-|
-| words, house, session, sitting | The rules |
+| words, house, decorum, session, sitting | The rules |
 | ladder, election, docket | The search for chains, the making of houses, and the list of sessions |
 | progress, scene, game | What's saved, and the state of play |
 | speaker, wording, herald | What's said and heard |

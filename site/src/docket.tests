@@ -1,8 +1,10 @@
+import ./decorum
 import ./sitting { Sitting }
 
 // Each line has a session's number, its banners, its allotted motions and its chain. Some are there
-// for a rare turn: 344 throws out a rude banner, 25585 needs the last alteration that's allowed,
-// and 35664 takes ten attempts.
+// for a rare turn: 151, 171, 344, 1660 and 20270112 throw out a refused banner, 57 and 360 keep
+// three letters that only run across the rows, 25585 needs the last alteration that's allowed, and
+// 35664 takes ten attempts.
 const pinned_sessions: Str = embed "pinned_sessions.txt"
 
 // An address or a save has only a session's number. So if this fails, a change has given people a
@@ -21,7 +23,7 @@ test "each bill can be won by its chain, and the direct jump gets no votes" {
   for word in session.chain[1..] { expect sitting.propose(word) }
   expect sitting.outcome() == :won and sitting.motions_left() == 3
   expect session.house.ayes(session.start, session.goal) == 0
-  expect election.is_decorous(session.house)
+  expect not session.house.banners.any(decorum.is_refused)
   expect session.house.banners.all(banner => Set.of(banner.letters).size == 6)
 }
 

@@ -19,7 +19,6 @@ const max_draws = 200
 // The same seed always gives the same session. Returns none if every attempt comes to nothing.
 pub fn snap_session(seed: Int, spare: u8, max_attempts: Int) -> Session? {
   claim if result is some(session) { session.allotted == session.chain.size - 1 + spare }
-  claim if result is some(session) { is_decorous(session.house) }
   claim terminates
   claim never panics
 
@@ -27,20 +26,10 @@ pub fn snap_session(seed: Int, spare: u8, max_attempts: Int) -> Session? {
   for _ in 0..max_attempts {
     chain = random_chain(edit rng) else continue
     elected = elect(edit rng, chain) else continue
-    if not is_decorous(elected) { continue }
     return Session.of(elected, chain[0], chain[chain.size - 1], spare) else continue
   }
 
   none
-}
-
-// A banner's rows are three random letters each, which now and then spell something offensive.
-pub fn is_decorous(elected: House) -> Bool {
-  unparliamentary = "CUM FAG FUC FUK JAP KYS NIG SEX WOG WOP"
-  not elected.banners.any(
-    banner => unparliamentary.bytes.contains(banner.letters[..3])
-      or unparliamentary.bytes.contains(banner.letters[3..])
-  )
 }
 
 // Returns a shortest chain of four to six steps, if the word that it starts from has one.

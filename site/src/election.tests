@@ -18,22 +18,3 @@ test "no house is elected for a goal that's one step away, since five riders wou
   var rng = random.new(1)
   expect elect(edit rng, ["WORK", "CORK"]) is none
 }
-
-expect not is_decorous(House("ABCDEF ".repeat(8) + each("SEXABC", "ABCSEX")))
-
-// Adding to these or taking one away would change the few snap sessions that draw it.
-test "just ten rows are refused" {
-  alphabet = "ABCDEFGHIJKLMNOPQRSTUVWXYZ"
-  var refused = List<Text>()
-  for first in alphabet.chars {
-    for second in alphabet.chars {
-      for third in alphabet.chars {
-        row = "{first}{second}{third}"
-        if Set.of(row.bytes).size < 3 { continue }
-        if not is_decorous(House("{row}xyz ".repeat(9))) { refused.push(row) }
-      }
-    }
-  }
-
-  expect refused.join(" ") == "CUM FAG FUC FUK JAP KYS NIG SEX WOG WOP"
-}

@@ -1,7 +1,7 @@
 import random
 import test_tabs { BrowserTab, css, open_tab, wait }
 import ./model { Model, neighbors }
-import ./steps { allowance, call_vote, detail, law, put, text_of, work_to_play }
+import ./steps { allowance, banners, call_vote, detail, law, put, text_of, work_to_play }
 
 with test_tabs
 
@@ -58,6 +58,28 @@ test "a snap game that an earlier release saved goes on where it left off" {
   expect law(tab) == "BOAT" and allowance(tab) == "6 motions left"
   put(tab, "BOOT LOOT LOOP")
   expect text_of(tab, ".awards b") == "Enacted Swift Not unaided"
+}
+
+test "a save goes on where it left off if three letters only run across a banner's rows" {
+  tab = open_tab("/?session=57")
+  tab.store(:local, "session-57", `{"proposals":["FEAT","SEAT"],"was_helped":false,"most_seals":0}`)
+  tab.reload()
+  expect banners(tab)[1] == "UFAGTS" and law(tab) == "SEAT" and allowance(tab) == "7 motions left"
+  put(tab, "SPAT SPAN SPUN STUN")
+  expect text_of(tab, ".awards b") == "Enacted Swift Unaided"
+}
+
+// Session 151 was COST to HIND.
+test "an old save for a redrawn session keeps its record of help, until a fresh start" {
+  tab = open_tab("/?session=151")
+  tab.store(:local, "session-151", `{"proposals":["LOST","LIST"],"was_helped":true,"most_seals":0}`)
+  tab.reload()
+  expect law(tab) == "PUMA" and allowance(tab) == "7 motions left"
+  put(tab, "PUMP DUMP DAMP DAME")
+  expect text_of(tab, ".awards b") == "Enacted Swift Not unaided"
+  tab.click("Start again")
+  put(tab, "PUMP DUMP DAMP DAME")
+  expect text_of(tab, ".awards b") == "Enacted Swift Unaided"
 }
 
 test "when two tabs vote at once, only the first motion counts" {

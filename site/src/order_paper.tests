@@ -1,6 +1,8 @@
 import test_tabs { css, open_tab, wait }
 import time
-import ./steps { allowance, banners, law, put, text_of, work_to_play }
+import ./decorum
+import ./house { Banner }
+import ./steps { allowance, banners, follow_hints, law, put, text_of, work_to_play }
 
 with test_tabs
 
@@ -35,19 +37,19 @@ test "a friend gets the same snap session from its address, and can win it" {
   friend = open_tab(tab.address(), browser: "phone")
   expect text_of(friend, ".session").ends_with("A Snap Session")
   expect text_of(friend, ".aim, .initial") == text_of(tab, ".aim, .initial")
-  while friend.is_enabled("Hint") {
-    friend.click("Hint")
-    friend.click("Call the vote")
-    wait(2s)
-  }
-
+  follow_hints(friend)
   expect friend.is_visible("Next session")
 }
 
-test "a snap session that drew a swear word or a slur doesn't show it" {
+test "a snap session that drew a swear word or a slur has another puzzle, the same for everyone" {
   (number, drawn) = each((151, "SHITNF"), (20270112, "TRAPEU"), (171, "TLSPIC"), (1660, "FCKAIP"))
   tab = open_tab("/?session={number}")
   expect banners(tab).size == 9 and not banners(tab).has(drawn)
+  expect not banners(tab).any(letters => decorum.is_refused(Banner(letters)))
+  friend = open_tab(tab.address(), browser: "phone")
+  expect text_of(friend, ".aim, .initial") == text_of(tab, ".aim, .initial")
+  follow_hints(tab)
+  expect tab.is_visible("Next session") and allowance(tab) == "3 motions left"
 }
 
 test "today's session is numbered by the date" {

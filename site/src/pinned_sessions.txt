@@ -38,8 +38,16 @@
 38 | BPAHST PBEROH BOEMHP MRHOUA MHBCRT HOAURE HNEAMR OEMHKA HTAPOE | 7 | BUMP HUMP HEMP HEAP REAP
 39 | OAKRNF RNOKFH AMHRNF RABKHT HBRAFM HKOLRM KDBAHI AMNHSB ANMRHB | 9 | RANK BANK BARK HARK HARM FARM FORM
 40 | BLRDOG RGYLIA GDBLYR BIYDGL YBWIGL EDWBLP JGLDIW DLENKG IDGLRY | 7 | BIRD GIRD GILD WILD WILY
+57 | TPSDUK UFAGTS PEFAST TSAENU RABTSP IESAPB ATSPNC PESAFT FUPEST | 9 | FEET FEAT SEAT SPAT SPAN SPUN STUN
+150 | RTMEFO TBOLRI DOESLR RSADEL FORMSL AOECFR REMOLF HLRIOE AOEFSR | 7 | ROAM FOAM FORM FORE LORE
+151 | ULPDKA AFMPDT OAFPEJ KOADIM NUFPWA AUMPYR UCOIPA UGMEPA PMAIOW | 7 | PUMA PUMP DUMP DAMP DAME
+152 | URTSBK EHNKUC EOKUGH USETBH EKBSUH LHUSOK SUFTBO LSKBNU TWNUKE | 8 | BEST BUST BUSK HUSK HUNK HONK
+171 | AGERNM ODVRCM ARGDMS BGDRCA AMSRCD RCAGLS MAGLCD ADMRCY RAMDFO | 7 | DRAG CRAG CRAM CLAM CLAD
 344 | LSICKR SRNLGI UEXCLN OCILKN CGIRLN CGKRUS NCSLOI ANURKI MKICTR | 7 | LUCK LICK LINK RINK RING
+360 | ECAPFO DOPERC CDROEF DOTMEC AOCWER EFCKRO CSREVF SEFPKO LERFCZ | 7 | DOPE COPE CORE FORE FORK
+1660 | IETYLS IATSER LSTRIA SCETOP DRZTLE EIUSTP ETYNSA EIASNL TSOECA | 9 | SIZE SITE SITS SETS SEAS SEAL REAL
 25585 | PTRIAE RWATOP EAWKRI SRCAHE ARETSO PORTAE CAEGTR WIOHRE DWIPTR | 7 | WARP WARE RARE RATE RITE
 35664 | AXOKTC TPMHON ICXBMT PCATXM IOTNCS BOTMCI XONMCI ADCNOT CTKMOB | 7 | HOAX COAX COAT MOAT MOAN
 20270108 | NOUBPG NPOECL LEBOPD ERLTOA ALBTOE EPBROA FABOIE ELPROA TDONLC | 8 | NEAT BEAT BOAT BOOT LOOT LOOP
+20270112 | CIDRLP TIFAPL KPLAFR INEFPH POLASF APLISD PHLAIF AFIELN MFPLID | 7 | PAIN PAIL FAIL FALL FILL
 99999999 | LREIAO ALHODR LAPDRS EORLSI RSIELH LUIOMR ETMLIR AORLFM SAILTR | 7 | SOLE ROLE RILE RIDE HIDE

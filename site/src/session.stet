@@ -26,7 +26,8 @@ pub type Session {
   claim every banner in @house.banners { not decorum.is_refused(banner) }
 
 // Allots `spare` motions more than the shortest chain needs. Returns none if there's no chain, if
-// the one that's found uses a majority twice, or if any rider likes the goal as well as the start.
+// the one that's found uses a majority twice, if any rider likes the goal as well as the start, or
+// if a banner is refused.
 pub fn Session.of(house: House, start: Word, goal: Word, spare: u8) -> Session? {
   claim if result is some(session) {
     session.house == house
@@ -35,6 +36,7 @@ pub fn Session.of(house: House, start: Word, goal: Word, spare: u8) -> Session? 
       and session.allotted == session.chain.size - 1 + spare
   }
 
+  if house.banners.any(decorum.is_refused) { return none }
   if house.banners.any(banner => banner.score(goal) >= banner.score(start)) { return none }
   chain = try shortest_chain(house, start, goal)
   if repeats_a_majority(house, chain) { return none }

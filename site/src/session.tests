@@ -29,6 +29,13 @@ test "there's no session whose chain uses the same majority twice" {
   expect Session.of(house, Word(start), Word(goal), 3) is none
 }
 
+// This was session 151, and Piers's banner is all that's wrong with it.
+test "there's no session that has a refused banner" {
+  others = "SHLTNR OCNETL LOETSH SHICKN COUTSL TILNSD APIMNF TLNGHO"
+  expect Session.of(House("{others} SHITNF"), "COST", "HIND", 3) is none
+  expect Session.of(House("{others} SIHTNF"), "COST", "HIND", 3) is not none
+}
+
 expect not is_winning_chain(alchemists, [], "LEAD", "GOLD")
 expect not is_winning_chain(alchemists, ["LEAD", "GOAD", "GOLD"], "LEAD", "GOLD")
 expect not is_winning_chain(alchemists, ["LEAD", "HEAD", "HELD", "HOLD", "GOLD"], "LEAD", "GOLD")

@@ -16,6 +16,14 @@ pub fn put(tab: BrowserTab, proposals: Str) {
   }
 }
 
+pub fn follow_hints(tab: BrowserTab) {
+  while tab.is_enabled("Hint") {
+    tab.click("Hint")
+    tab.click("Call the vote")
+    wait(2s)
+  }
+}
+
 pub fn text_of(tab: BrowserTab, selector: Str) -> Text { tab.texts(css(selector)).join(" ") }
 pub fn law(tab: BrowserTab) -> Text { tab.texts(css(".tile")).join("") }
 pub fn headline(tab: BrowserTab) -> Text { text_of(tab, ".speaker strong") }
