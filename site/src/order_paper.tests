@@ -17,6 +17,34 @@ test "a win leads on to the next session, and its seals go on the order paper" {
   expect text_of(tab, ".bill[aria-current=true] b") == "LEAD → GOLD"
 }
 
+// Wins a session, presses Next session, and returns the number that opens.
+fn next_after(number: Int, proposals: Str, browser: Str = "tab") -> Int {
+  tab = open_tab("/?session={number}", browser: browser)
+  put(tab, proposals)
+  tab.click("Next session")
+  next = tab.address().strip_prefix("/?session=")?.to_int() else panic("a session has an address")
+  expect text_of(tab, ".session") == "No. {next} · A Snap Session"
+  tab.back()
+  expect tab.address() == "/?session={number}" and tab.is_visible("Next session")
+  next
+}
+
+test "a daily session leads on to one at random, and not to tomorrow's" {
+  opened = ["laptop", "phone", "tablet"].map(
+    browser => next_after(20270108, "BEAT BOAT BOOT LOOT LOOP", browser: browser)
+  )
+  expect opened.all(number => 13 <= number <= 99_012) and Set.of(opened).size > 1
+}
+
+test "the highest number leads on to one at random too" {
+  expect 13 <= next_after(99_999_999, "ROLE RILE RIDE HIDE") <= 99_012
+}
+
+test "a shorter number leads on to the next one" {
+  expect next_after(12, "POOL POLL ROLL ROLE RILE RICE RICH") == 13
+  expect next_after(150, "FOAM FORM FORE LORE") == 151
+}
+
 test "a vote that's left in the middle is counted in its own session" {
   tab = open_tab("/")
   put(tab, "CORK")
