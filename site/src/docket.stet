@@ -44,7 +44,16 @@ pub fn session_for(number: Number, max_attempts: Int = 100) -> Session {
 
 pub fn title_for(number: Number) -> Text { Bill.all.get(number - 1)?.title else "A Snap Session" }
 
-pub fn after(number: Number) -> Number { Number.of(number + 1) else 1 }
+pub fn after(number: Number) -> Number {
+  claim if number >= 10_000_000 { 13 <= result <= 99_012 } else { result == number + 1 }
+
+  // It never gives away a daily session.
+  claim every date: time.Date {
+    if date.year > 999 { number_on(date) != result }
+  }
+
+  Number.of(number + 1) else 1
+}
 
 // Everyone gets the same session on the same date.
 pub fn number_on(date: time.Date) -> Number? {
