@@ -27,9 +27,7 @@ SPEC.md doesn't settle these. Each says what the game does now, and then what it
    four has such a law. Ruling that out would mean drawing those again.
 3. **Should hints still count after Start again?** They're forgotten, so a player can copy them and
    earn Unaided. The record of help could be kept for good.
-4. **Should Next session follow a daily one with tomorrow's?** It opens the next number, which is
-   usually tomorrow's date, and so spoils that puzzle. It could open one at random.
-5. **Should a save from a redrawn session be set aside?** Its record of help carries over to the new
+4. **Should a save from a redrawn session be set aside?** Its record of help carries over to the new
    puzzle, and costs Unaided until Start again. Saves could name their puzzle from now on.
 
 ## The rules
@@ -58,6 +56,9 @@ SPEC.md doesn't settle these. Each says what the game does now, and then what it
 - The Speaker says when the goal is out of reach. Taking a motion back refunds it.
 - A win earns a seal, another for the fewest motions, and a third for no hints and nothing taken
   back. Starting again wipes the slate, and the best count is kept.
+- Next session opens the next number. From a number that has eight digits, as every date has, it
+  opens a snap session at random instead, so that it doesn't spoil tomorrow's. That's one from 13 to
+  99,012, as on the order paper.
 - A number always gives the same session, since that's all that an address or a save has. Changing
   the word list, `election.stet`, `decorum.stet` or the order of the search would break that.
 - A snap session gets 100 attempts at a house. If they all fail, a set session stands in for it.
@@ -82,6 +83,8 @@ Unless a line says that something ends or can't panic, its proof is about calls 
   and the banners are checked as each session is made, and it's proved that one that fails can't be
   made.
 - **Making them.** That ends for every number, and the attempts at a snap session can't panic.
+- **The next session** is the next number, or after one of eight digits a number from 13 to 99,012.
+  It's never a daily one. That the number is drawn at random is only tested.
 - **The search** ends, finds a chain whenever there is one, and finds a shortest one.
 - **Motions.** A proposal is accepted exactly when the game is undecided and the word is an amendment
   of the law. It then uses one motion, and becomes law exactly when five or more riders score it

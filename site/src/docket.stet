@@ -44,6 +44,9 @@ pub fn session_for(number: Number, max_attempts: Int = 100) -> Session {
 
 pub fn title_for(number: Number) -> Text { Bill.all.get(number - 1)?.title else "A Snap Session" }
 
+pub fn at_random() -> Number { Bill.all.size + 1 + Random.below(99_000) }
+
+// Every date has eight digits, and the number after one is usually tomorrow's.
 pub fn after(number: Number) -> Number {
   claim if number >= 10_000_000 { 13 <= result <= 99_012 } else { result == number + 1 }
 
@@ -52,7 +55,7 @@ pub fn after(number: Number) -> Number {
     if date.year > 999 { number_on(date) != result }
   }
 
-  Number.of(number + 1) else 1
+  if number >= 10_000_000 { at_random() } else { number + 1 }
 }
 
 // Everyone gets the same session on the same date.

@@ -43,4 +43,11 @@ expect session_for(1).chain == ["WORK", "CORK", "COOK", "COOP", "CLOP", "PLOP", 
 expect (title_for(12), title_for(13)) == ("The Budget Bill", "A Snap Session")
 expect session_for(99_999_999).fewest_motions() >= 4
 expect number_on(time.Date { year: 2027, month: 1, day: 8 }) == 20270108
-expect (after(12), after(99_999_999)) == (13, 1)
+
+test "only a number that has eight digits leads to a random one" {
+  expect (after(12), after(9_999_999)) == (13, 10_000_000)
+  (drawn, number) = each((0, 13), (98_999, 99_012))
+  Random.below.answer_next(drawn)
+  expect after(each(10_000_000, 20270108, 99_999_999)) == number
+  expect Random.below.calls[0].args.n == 99_000
+}

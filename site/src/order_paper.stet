@@ -31,9 +31,7 @@ pub view OrderPaper(current: Number, on.close) {
     </p>
     <div class="row">
       <button on.click={open_todays()}>"Today’s snap session"</button>
-      <button on.click={open(Bill.all.size + 1 + Random.below(99_000))}>
-        "A snap session at random"
-      </button>
+      <button on.click={open(docket.at_random())}>"A snap session at random"</button>
     </div>
   </Scroll>
 }
