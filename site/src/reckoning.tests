@@ -18,6 +18,16 @@ test "the reckoning follows each rider's score through the laws that passed" {
   expect tab.count(css("{trail} .climb")) == 3
 }
 
+test "the table shows its four columns whole on a phone, and doesn't scroll sideways" {
+  tab = open_tab("/?session=4")
+  width = each(320, 360, 390)
+  tab.resize(width, 800)
+  put(tab, "CORD WORD WARD WARM")
+  expect tab.texts(css("th")) == ["Rider", "COLD", "Law by law", "WARM"]
+  expect not tab.overflows_horizontally(css(".data-table, th, td"))
+  expect tab.bounding_boxes(css("th")).all(box => box.x >= 0.0 and box.x + box.width <= F64(width))
+}
+
 test "help costs a seal, even after a reload, and a fresh start can earn all three" {
   tab = open_tab("/")
   if each(true, false) {
