@@ -13,6 +13,32 @@ test "the page fits a small phone from the first screen to the last" {
   expect not tab.overflows_horizontally(css("dialog"))
 }
 
+// Returns the widths of window at which something in `part` spills out of its box, is cut off or
+// has to be scrolled to. They include a few phones, and both sides of each change of layout.
+fn cramped_widths(tab: BrowserTab, part: Str) -> List<Int> {
+  // On a phone the floor has no box, and what's on it reaches past the chamber to the page's edges.
+  boxes = css("html, {part}, {part} :not(.sr-only, svg *, .floor, .chamber)")
+  [320, 340, 360, 375, 390, 412, 430, 500, 501, 600, 601, 940, 941, 1280].filter(width => {
+    tab.resize(width, 800)
+    tab.overflows_horizontally(boxes)
+  })
+}
+
+// WHEY to WHOM has about the widest words of any session.
+test "nothing is cut off or scrolls sideways, on any screen and at any width" {
+  set_time_limit(120s)
+  (session, proposals) = each((5, "GATE DATE DOTE DOVE LOVE"), (35140, "WHET WHAT WHAM WHOM"))
+  tab = open_tab("/?session={session}")
+  expect cramped_widths(tab, ".page") == []
+  put(tab, proposals)
+  expect cramped_widths(tab, ".page") == []
+  for paper in ["Sessions", "How to play"] {
+    tab.click(paper)
+    expect cramped_widths(tab, "dialog") == []
+    tab.click("Close")
+  }
+}
+
 test "the Speaker is in sight on a laptop without scrolling" {
   tab = open_tab("/")
   tab.resize(1280, 640)
