@@ -59,6 +59,7 @@ SPEC.md doesn't settle these. Each says what the game does now, and then what it
 - Next session opens the next number. From a number that has eight digits, as every date has, it
   opens a snap session at random instead, so that it doesn't spoil tomorrow's. That's one from 13 to
   99,012, as on the order paper.
+- The table of scores shows all four columns, with no sideways scroll, at any width from 320 pixels.
 - A number always gives the same session, since that's all that an address or a save has. Changing
   the word list, `election.stet`, `decorum.stet` or the order of the search would break that.
 - A snap session gets 100 attempts at a house. If they all fail, a set session stands in for it.
@@ -115,6 +116,7 @@ Unless a line says that something ends or can't panic, its proof is about calls 
   majorities. After a detour, a hint may repeat one.
 - That each move is saved by the press that makes it.
 - That the focused button is in sight, and that nothing covers the Speaker, at a few sizes of window.
+- That nothing is cut off or scrolls sideways, at fourteen widths from 320 pixels up.
 - All that the page shows and does: that each button reaches the right rule, that a hint is recorded
   as help, what the Speaker says, and the browser's storage. Some tests play the page beside a plain
   model of the game, which is in model.tests.

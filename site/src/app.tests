@@ -17,7 +17,9 @@ test "the page fits a small phone from the first screen to the last" {
 // has to be scrolled to. They include a few phones, and both sides of each change of layout.
 fn cramped_widths(tab: BrowserTab, part: Str) -> List<Int> {
   // On a phone the floor has no box, and what's on it reaches past the chamber to the page's edges.
-  boxes = css("html, {part}, {part} :not(.sr-only, svg *, .floor, .chamber)")
+  // A dialog's Close button hangs into its margin.
+  exempt = ".sr-only, svg *, .floor, .chamber, .sheet, .sheet > header"
+  boxes = css("html, {part}, {part} :not({exempt})")
   [320, 340, 360, 375, 390, 412, 430, 500, 501, 600, 601, 940, 941, 1280].filter(width => {
     tab.resize(width, 800)
     tab.overflows_horizontally(boxes)

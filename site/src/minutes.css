@@ -3,7 +3,7 @@ ol { margin: 0; padding: 0 }
 
 .entry {
   display: grid;
-  grid-template-columns: 3.6rem 1fr auto;
+  grid-template-columns: 3.75rem 1fr auto;
   align-items: center;
   gap: 6px;
   margin: 0;

@@ -4,10 +4,11 @@ h2 { font-size: 1.1rem }
 p { color: var(--faded); font-size: 0.9rem }
 b { color: var(--madder) }
 
-.reckoning :global(.data-table) { margin-inline: 0 }
-.reckoning :global(:is(th, td)) { height: 30px; padding: 0 8px }
+.reckoning :global(.data-table) { margin-inline: 0; padding-inline: 0 }
+.reckoning :global(:is(th, td)) { height: 30px; padding: 0 8px; white-space: normal }
 
-svg { display: block; width: min(174px, 100vw - 220px) }
+/* A trail shrinks to the room that the other columns leave, which depends on the words and the font. */
+svg { display: block; width: 174px; max-width: 100% }
 line { stroke: var(--madder); stroke-width: 1.2; stroke-linecap: round }
 .climb { stroke: var(--sage); stroke-width: 3 }
 .baseline { stroke: var(--faded); stroke-dasharray: 1 3 }

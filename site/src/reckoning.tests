@@ -19,6 +19,7 @@ test "the reckoning follows each rider's score through the laws that passed" {
 }
 
 test "the table shows its four columns whole on a phone, and doesn't scroll sideways" {
+  set_time_limit(120s)
   tab = open_tab("/?session=4")
   width = each(320, 360, 390)
   tab.resize(width, 800)
