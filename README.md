@@ -56,6 +56,7 @@ SPEC.md doesn't settle these. Each says what the game does now, and then what it
 - The Speaker says when the goal is out of reach. Taking a motion back refunds it.
 - A win earns a seal, another for the fewest motions, and a third for no hints and nothing taken
   back. Starting again wipes the slate, and the best count is kept.
+- "Today's snap session" is numbered by the date where the player is, as in 20270108.
 - Next session opens the next number. From a number that has eight digits, as every date has, it
   opens a snap session at random instead, so that it doesn't spoil tomorrow's. That's one from 13 to
   99,012, as on the order paper.
@@ -114,6 +115,7 @@ Unless a line says that something ends or can't panic, its proof is about calls 
 - Which banners are refused. Each listed word and row is tried at each position.
 - That following the hints from the start gives the session's own chain, and so its different
   majorities. After a detour, a hint may repeat one.
+- That today's session goes by the player's own date, in three time zones.
 - That each move is saved by the press that makes it.
 - That the focused button is in sight, and that nothing covers the Speaker, at a few sizes of window.
 - That nothing is cut off or scrolls sideways, at fourteen widths from 320 pixels up.

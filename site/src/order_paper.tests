@@ -1,4 +1,4 @@
-import test_tabs { css, open_tab, wait }
+import test_tabs { css, open_blank_tab, open_tab, wait }
 import time
 import ./decorum
 import ./house { Banner }
@@ -85,6 +85,25 @@ test "today's session is numbered by the date" {
   tab.click("Sessions")
   tab.click("Today’s snap session")
   expect tab.address() == "/?session={time.date(Clock.now())}".replace("-", "")
+}
+
+// The clock starts at 09:00 UTC on 1 March 2027, which is an hour before midnight in Honolulu and
+// on Kiritimati, though they're a day apart.
+test "today's session goes by the date where the player is, and changes at their midnight" {
+  (zone, at_first, an_hour_later) = each(
+    ("Pacific/Honolulu", 20270228, 20270301),
+    ("Europe/London", 20270301, 20270301),
+    ("Pacific/Kiritimati", 20270301, 20270302),
+  )
+  tab = open_blank_tab()
+  tab.set_time_zone(zone)
+  tab.visit("/")
+  for number in [at_first, an_hour_later] {
+    tab.click("Sessions")
+    tab.click("Today’s snap session")
+    expect tab.address() == "/?session={number}"
+    wait(1h)
+  }
 }
 
 test "an address that names no session opens the first" {
