@@ -15,21 +15,6 @@ It's written in Stet, whose pages are experimental, and it has been tried only i
     stet prove
     stet release        # writes the site to site/dist
 
-## Questions for the owner
-
-SPEC.md doesn't settle these. Each says what the game does now, and then what it could do.
-
-1. **Should a player have to use a different majority each time?** They needn't. Session 11 is won by
-   SLOT, CLOT, COOT, COAT, COST, CAST and FAST, which uses one twice. Ten of the twelve set sessions
-   have such a win, and about half of the snap ones. A repeat could be defeated, or cost a seal.
-2. **Should the direct jump lose from every law on the way?** It loses from the opening one, and
-   can't be put later. But in session 5 the house would carry LATE to LOVE, and about one session in
-   four has such a law. Ruling that out would mean drawing those again.
-3. **Should hints still count after Start again?** They're forgotten, so a player can copy them and
-   earn Unaided. The record of help could be kept for good.
-4. **Should a save from a redrawn session be set aside?** Its record of help carries over to the new
-   puzzle, and costs Unaided until Start again. Saves could name their puzzle from now on.
-
 ## The rules
 
 - A motion is a built-in word that differs from the law by one letter.
@@ -46,16 +31,17 @@ SPEC.md doesn't settle these. Each says what the game does now, and then what it
   banner is refused if it has one of 18 words anywhere in it, or if a whole row is one of 11. Three
   letters that only run across the rows are allowed. The lists are in decorum.stet, and they're
   fixed, so other words may still turn up.
-- The "direct jump" is from the session's opening law, since the last step of any win is also a jump
-  to the goal. "Nobody wanted" is taken at its word: all nine riders score the goal lower. The jump
-  can be tried before the first motion, as a straw poll that costs nothing.
-- "A different majority each time" means that a session has a shortest chain in which no two steps
-  have the very same ayes. It's a promise to the player, who may still win by using a majority twice.
+- The "direct jump" is from the session's opening law only, and the house may carry a jump from a
+  later one. "Nobody wanted" is taken at its word: all nine riders score the goal lower. The jump can
+  be tried before the first motion, as a straw poll that costs nothing.
+- "A different majority each time" is a promise about the session's shortest chain, in which no two
+  steps have the very same ayes. A player may still win by using a majority twice.
 - A defeated motion is spent too. A session allots three more than its shortest chain.
 - A vote counts from the moment that it's called, even if the player leaves as the riders gallop.
 - The Speaker says when the goal is out of reach. Taking a motion back refunds it.
 - A win earns a seal, another for the fewest motions, and a third for no hints and nothing taken
-  back. Starting again wipes the slate, and the best count is kept.
+  back. Start again keeps only the best count. It forgets hints, so a player who once took one can
+  still earn Unaided.
 - "Today's snap session" is numbered by the date where the player is, as in 20270108.
 - Next session opens the next number. From a number that has eight digits, as every date has, it
   opens a snap session at random instead, so that it doesn't spoil tomorrow's. That's one from 13 to
@@ -66,9 +52,10 @@ SPEC.md doesn't settle these. Each says what the game does now, and then what it
 - A snap session gets 100 attempts at a house. If they all fail, a set session stands in for it.
 
 Two rules came after the first release, and some snap sessions were drawn again to meet them: about
-one in nine for different majorities, and about one in 160 for refused banners. An older address for
-one of those opens a new puzzle, and its saved motions are dropped unless they're in order there.
-Sessions 7 and 11 got slightly different banners, which carry and defeat the same motions as before.
+one in nine for different majorities, and about one in 200 for refused banners. An older address for
+one of those opens a new puzzle. Its saved motions are dropped unless they're in order there, and its
+record of help carries over until Start again. Sessions 7 and 11 got slightly different banners,
+which carry and defeat the same motions as before.
 
 ## What's proved
 

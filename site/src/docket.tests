@@ -39,6 +39,14 @@ test "a session's hints follow its chain, and so have a different majority each 
   expect sitting.laws() == session.chain
 }
 
+test "a player may win by using a majority twice" {
+  session = session_for(11)
+  var sitting = Sitting(session)
+  for word in "SLOT CLOT COOT COAT COST CAST FAST".words() { expect sitting.propose(word) }
+  majorities = sitting.motions.map(motion => session.house.votes(motion.law, motion.word))
+  expect sitting.outcome() == :won and sitting.laws().size == 8 and Set.of(majorities).size == 6
+}
+
 expect session_for(1).chain == ["WORK", "CORK", "COOK", "COOP", "CLOP", "PLOP", "PLOY", "PLAY"]
 expect (title_for(12), title_for(13)) == ("The Budget Bill", "A Snap Session")
 expect session_for(99_999_999).fewest_motions() >= 4
