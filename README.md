@@ -4,9 +4,9 @@ A word puzzle about majority rule, drawn as a medieval tapestry. The law reads W
 to read PLAY. All nine riders would vote that down, so you lead them there one letter at a time, with
 a different majority for each step.
 
-Press a word to pick out its letters on the banners, count your votes, and call the vote. There are
-twelve set sessions, a snap session for each day, and more at random. A session's address can be
-shared, and progress stays in the browser.
+Press a word to pick out its letters on the banners, count your votes, and call the vote. Or plan a
+whole chain first, and then put it to the house. There are twelve set sessions, a snap session for
+each day, and more at random. A session's address can be shared, and progress stays in the browser.
 
 It's written in Stet, whose pages are experimental, and it has been tried only in Chromium.
 
@@ -47,6 +47,10 @@ It's written in Stet, whose pages are experimental, and it has been tried only i
   opens a snap session at random instead, so that it doesn't spoil tomorrow's. That's one from 13 to
   99,012, as on the order paper.
 - The table of scores shows all four columns, with no sideways scroll, at any width from 320 pixels.
+- At 390 by 700, a fresh session shows all nine banners, with their points in type of at least 9
+  pixels, and two whole rows of words, without scrolling.
+- An address whose session isn't a number from 1 to 99,999,999 opens No. 1, and says that there's no
+  such session. That includes an empty one, but not an address with no session in it.
 - A number always gives the same session, since that's all that an address or a save has. Changing
   the word list, `election.stet`, `decorum.stet` or the order of the search would break that.
 - A snap session gets 100 attempts at a house. If they all fail, a set session stands in for it.
@@ -56,6 +60,39 @@ one in nine for different majorities, and about one in 200 for refused banners. 
 one of those opens a new puzzle. Its saved motions are dropped unless they're in order there, and its
 record of help carries over until Start again. Sessions 7 and 11 got slightly different banners,
 which carry and defeat the same motions as before.
+
+### Planning
+
+- A plan is always a chain of built-in words from the law, each one letter from the last, with none
+  twice, and no longer than the motions left. It has no step that the minutes show as defeated, and
+  nothing after the goal.
+- Planning never changes the game or gives a vote away. It uses no motion and isn't help.
+- While a game is undecided, Plan switches planning on and off. The page then offers the amendments
+  of the plan's last word, and names the words that are one letter from the goal. A first press
+  weighs a word, and a second adds it.
+- The plan stays on show when planning is off. Pressing one of its words strikes those after it, and
+  pressing the law at its head strikes them all.
+- "Put the plan" switches planning off and calls the plan's votes in order, which leaves the same game
+  as calling them one by one. It stops after a vote that's defeated or leaves the goal out of reach.
+  If the player presses Stop or leaves, the vote in hand counts and no more are called.
+- A carried word that's in the plan leaves it, with all before it, and any other empties the plan.
+  Taking back a carried motion puts its word at the front, unless the plan is empty. After any motion
+  or taking back, the plan is cut just before its first word that couldn't be added now.
+- Start again empties the plan. Hint advises on the law, so it switches planning off, and leaves the
+  plan alone.
+- Each session's plan is saved by the press that changes it, and is there after a reload, with
+  planning off. An older save has an empty plan, and a saved one that doesn't fit is cut. The address
+  doesn't carry it.
+
+The ticket for planning left these open, and this is what was decided.
+
+- Leaving is reloading, opening another session, or putting the page out of sight, as by turning to
+  another tab. A change to the same session in another tab stops the votes too. Opening a dialog
+  doesn't.
+- The house rests for a second between a plan's votes, so that each count can be read.
+- Take back and Start again leave planning on. The straw poll switches it off, since the riders take
+  sides for that.
+- A word that can't be added is still shown, but can't be pressed.
 
 ## What's proved
 
