@@ -78,7 +78,7 @@ view Offers(sitting: Sitting, place: Place, draft: Motion?, is_locked: Bool, on.
 
   for word in offered {
     motion = Motion { law: @law, word }
-    was_defeated = sitting.motions.has(motion) and not @house.carries(@law, word)
+    was_defeated = sitting.has_defeated(motion)
     <button
       class="offer"
       class.defeated={was_defeated}

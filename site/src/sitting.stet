@@ -76,6 +76,11 @@ pub fn Sitting.outcome(self) -> Outcome {
   if @law() == @session.goal { :won } else if @motions_left() == 0 { :lost } else { :undecided }
 }
 
+// Whether the minutes show `motion` as defeated.
+pub fn Sitting.has_defeated(self, motion: Motion) -> Bool {
+  @motions.has(motion) and not @session.house.carries(motion.law, motion.word)
+}
+
 // Puts `word` to the vote, which uses a motion whether or not it carries. Returns false if the
 // motion is out of order.
 pub fn Sitting.propose(edit self, word: Word) -> Bool {

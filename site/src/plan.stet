@@ -1,0 +1,90 @@
+// A plan is a chain of words that the player means to put to the house.
+import ./sitting { Motion, Sitting }
+import ./words { Word }
+
+// `chain` leaves out the law, which is at its head.
+pub type Plan { pub readonly sitting: Sitting, pub readonly chain: List<Word> }
+  // It's a chain of built-in words from the law, each one letter from the last.
+  claim every i, word in @chain { words.is_amendment(word_before(@sitting, @chain, i), word) }
+  // No word is there twice, even counting the law.
+  claim not @chain.has(@sitting.law()) and @chain.all_distinct(word => word)
+  claim @chain.size <= @sitting.motions_left()
+  // Nothing follows the goal, and no step is one that the minutes show as defeated.
+  claim every i in 0..@chain.size { word_before(@sitting, @chain, i) != @sitting.session.goal }
+  claim every i, word in @chain {
+    not @sitting.has_defeated(Motion { law: word_before(@sitting, @chain, i), word })
+  }
+
+spec fn word_before(sitting: Sitting, chain: [Word], i: Int) -> Word {
+  if 0 < i <= chain.size { chain[i - 1] } else { sitting.law() }
+}
+
+// Whether the plan has all of `wanted`, up to the first word that couldn't be added.
+pub spec fn Plan.is_cut_from(self, wanted: [Word]) -> Bool {
+  @chain.is_prefix_of(wanted) and (@chain.size == wanted.size or not @can_add(wanted[@chain.size]))
+}
+
+pub fn Plan.new(sitting: Sitting, wanted: [Word]) -> Plan {
+  claim identical(result.sitting, sitting) and result.is_cut_from(wanted)
+
+  var plan = Plan { sitting, chain: [] }
+  for word in wanted {
+    if not plan.add(word) { break }
+  }
+
+  plan
+}
+
+// The word that the next one has to amend.
+pub fn Plan.last_word(self) -> Word { @chain.last() else @sitting.law() }
+
+pub fn Plan.is_full(self) -> Bool { @chain.size >= @sitting.motions_left() }
+pub fn Plan.reaches_goal(self) -> Bool { @last_word() == @sitting.session.goal }
+
+pub fn Plan.can_add(self, word: Word) -> Bool {
+  spec last = word_before(@sitting, @chain, @chain.size)
+  claim result
+    == (words.is_amendment(last, word)
+      and not ([@sitting.law()] + @chain).has(word)
+      and not @sitting.has_defeated(Motion { law: last, word })
+      and last != @sitting.session.goal
+      and @sitting.motions.size + @chain.size < @sitting.session.allotted)
+
+  if @reaches_goal() or @is_full() or word == @sitting.law() or @chain.has(word) { return false }
+  step = Motion { law: @last_word(), word }
+  words.is_amendment(step.law, word) and not @sitting.has_defeated(step)
+}
+
+// Returns false if the word can't be added.
+pub fn Plan.add(edit self, word: Word) -> Bool {
+  claim result == (old self).can_add(word)
+  claim if result { @chain == old @chain + [word] } else { identical(self, old self) }
+  claim identical(@sitting, old @sitting)
+
+  if not @can_add(word) { return false }
+  @chain.push(word)
+  true
+}
+
+// Does nothing unless `word` is the law or is in the plan.
+pub fn Plan.strike_after(edit self, word: Word) {
+  claim @chain.is_prefix_of(old @chain) and identical(@sitting, old @sitting)
+  claim if word == @sitting.law() or (old @chain).has(word) {
+    @last_word() == word
+  } else {
+    @chain == old @chain
+  }
+
+  if word == @sitting.law() { @chain.clear() }
+  if @chain.find(word) is some(position) { @chain.truncate(position + 1) }
+}
+
+// The rule for adding a word never consults the banners. If two houses have the same minutes, it
+// gives the same answer in both, however they'd vote.
+pub proof fn adding_gives_no_vote_away(plan: Plan, other: Plan, word: Word) {
+  require plan.chain == other.chain and plan.sitting.motions == other.sitting.motions
+  require plan.sitting.law() == other.sitting.law()
+  require plan.sitting.session.goal == other.sitting.session.goal
+  require plan.sitting.session.allotted == other.sitting.session.allotted
+  claim plan.can_add(word) == other.can_add(word)
+}
