@@ -20,15 +20,21 @@ spec fn word_before(sitting: Sitting, chain: [Word], i: Int) -> Word {
 }
 
 // Whether the plan has all of `wanted`, up to the first word that couldn't be added.
-pub spec fn Plan.is_cut_from(self, wanted: [Word]) -> Bool {
-  @chain.is_prefix_of(wanted) and (@chain.size == wanted.size or not @can_add(wanted[@chain.size]))
+pub spec fn Plan.is_cut_from(self, wanted: [Text]) -> Bool {
+  @chain.size <= wanted.size
+    and (every i, word in @chain { word == wanted[i] })
+    and every next: Word {
+      if wanted.get(@chain.size) == next { not @can_add(next) }
+    }
 }
 
-pub fn Plan.new(sitting: Sitting, wanted: [Word]) -> Plan {
+// `wanted` may come from storage, so it can have any text.
+pub fn Plan.new(sitting: Sitting, wanted: [Text]) -> Plan {
   claim identical(result.sitting, sitting) and result.is_cut_from(wanted)
 
   var plan = Plan { sitting, chain: [] }
-  for word in wanted {
+  for text in wanted {
+    word = Word.of(text) else break
     if not plan.add(word) { break }
   }
 
@@ -77,6 +83,34 @@ pub fn Plan.strike_after(edit self, word: Word) {
 
   if word == @sitting.law() { @chain.clear() }
   if @chain.find(word) is some(position) { @chain.truncate(position + 1) }
+}
+
+// Returns what's left of the plan in `later`, which is its sitting after one more motion.
+pub fn Plan.after_motion(self, later: Sitting) -> Plan {
+  spec was_carried = later.law() != @sitting.law()
+  claim identical(result.sitting, later)
+  claim if not was_carried { result.is_cut_from(@chain) }
+  claim if was_carried and not @chain.has(later.law()) { result.chain.is_empty() }
+  claim every i, word in @chain {
+    if word == later.law() { result.is_cut_from(@chain[i + 1..]) }
+  }
+
+  if later.law() == @sitting.law() { return Plan(later, @chain) }
+  position = @chain.find(later.law()) else return Plan(later, [])
+  Plan(later, @chain[position + 1..])
+}
+
+// Returns what the plan becomes in `earlier`, which is its sitting with a motion taken back.
+pub fn Plan.after_taking_back(self, earlier: Sitting) -> Plan {
+  claim identical(result.sitting, earlier)
+  claim if @chain.is_empty() { result.chain.is_empty() }
+  claim if earlier.law() == @sitting.law() { result.is_cut_from(@chain) }
+  claim if earlier.law() != @sitting.law() and not @chain.is_empty() {
+    result.is_cut_from([@sitting.law()] + @chain)
+  }
+
+  if earlier.law() == @sitting.law() or @chain.is_empty() { return Plan(earlier, @chain) }
+  Plan(earlier, [@sitting.law()] + @chain)
 }
 
 // The rule for adding a word never consults the banners. If two houses have the same minutes, it

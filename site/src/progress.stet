@@ -1,6 +1,7 @@
-// What's saved about a session. Only the proposals are kept, and they're put to the house again to
-// get the sitting back, so nothing in storage can bend the rules.
+// What's saved about a session. Only the words are kept. The proposals are put to the house again,
+// and the planned words are added again, so nothing in storage can bend the rules.
 import json { Json }
+import ./plan { Plan }
 import ./session { Session }
 import ./sitting { Motion, Sitting }
 import ./words { Word }
@@ -17,6 +18,9 @@ pub data Progress {
   proposals: List<Word> = [],
   was_helped: Bool = false,
   most_seals: SealCount = 0,
+  // These aren't Words, so that one of the wrong size cuts the plan and doesn't lose the whole
+  // save.
+  planned: List<Text> = [],
 }
 
 pub Progress is Json
@@ -51,6 +55,12 @@ pub fn Progress.sitting(self, session: Session) -> Sitting {
   sitting
 }
 
+pub fn Progress.plan(self, session: Session) -> Plan {
+  claim identical(result.sitting, @sitting(session)) and result.is_cut_from(@planned)
+
+  Plan(@sitting(session), @planned)
+}
+
 pub fn Progress.seals(self, session: Session) -> List<Seal> {
   spec is_won = @sitting(session).law() == session.goal
   claim result.has(:enacted) == is_won
@@ -82,8 +92,11 @@ pub fn Progress.propose(edit self, session: Session, motion: Motion) {
   claim if is_in_order { @most_seals == max(old @most_seals, @seals(session).size) }
   claim @was_helped == old @was_helped
 
+  plan = @plan(session)
   var sitting = @sitting(session)
-  if sitting.law() == motion.law and sitting.propose(motion.word) { @keep(sitting) }
+  if sitting.law() == motion.law and sitting.propose(motion.word) {
+    @keep(plan.after_motion(sitting))
+  }
 }
 
 pub fn Progress.take_back(edit self, session: Session) {
@@ -91,21 +104,41 @@ pub fn Progress.take_back(edit self, session: Session) {
   claim @sitting(session).motions == before[..max(0, before.size - 1)]
   claim @was_helped and @most_seals == old @most_seals
 
+  plan = @plan(session)
   var sitting = @sitting(session)
   sitting.take_back()
   @was_helped = true
-  @keep(sitting)
+  @keep(plan.after_taking_back(sitting))
 }
 
 pub fn Progress.start_again(edit self) {
   claim @proposals.is_empty() and not @was_helped and @most_seals == old @most_seals
+  claim @planned.is_empty()
 
-  self = Progress { most_seals: @most_seals }
+  self = Progress { most_seals: @most_seals, planned: [] }
 }
 
-fn Progress.keep(edit self, sitting: Sitting) {
-  @proposals = sitting.motions.map(motion => motion.word)
-  @most_seals = max(@most_seals, @seals(sitting.session).size)
+// The step lapses if the plan's last word has changed since it was weighed, as a motion does.
+pub fn Progress.add_to_plan(edit self, session: Session, step: Motion) {
+  // Planning never changes the game, and isn't help.
+  claim identical(self, Progress { ..old self, planned: @planned })
+
+  var plan = @plan(session)
+  if plan.last_word() == step.law and plan.add(step.word) { @planned = plan.chain }
+}
+
+pub fn Progress.strike_after(edit self, session: Session, word: Word) {
+  claim identical(self, Progress { ..old self, planned: @planned })
+
+  var plan = @plan(session)
+  plan.strike_after(word)
+  @planned = plan.chain
+}
+
+fn Progress.keep(edit self, plan: Plan) {
+  @proposals = plan.sitting.motions.map(motion => motion.word)
+  @planned = plan.chain
+  @most_seals = max(@most_seals, @seals(plan.sitting.session).size)
 }
 
 pub proof fn a_save_reads_back(progress: Progress) {

@@ -31,3 +31,62 @@ test "a replay passes over what's out of order, including all that follows a win
   expect progress.sitting(lead_to_gold()).motions.map(motion => motion.word)
     == ["LOAD", "GOAD", "GOLD"]
 }
+
+// The plan is read from `planned`, so a word that has been cut mustn't still be there.
+fn plan_after(proposals: List<Word>, planned: List<Text>, word: Word?) -> Text {
+  session = lead_to_gold()
+  var progress = Progress { proposals, planned }
+  if word is some(proposed) {
+    progress.propose(session, Motion { law: progress.sitting(session).law(), word: proposed })
+  } else {
+    progress.take_back(session)
+  }
+
+  expect progress.plan(session).chain.join(" ") == progress.planned.join(" ")
+  progress.planned.join(" ")
+}
+
+test "a carried word leaves the plan with all before it, and any other empties it" {
+  expect plan_after([], ["LOAD", "GOAD", "GOLD"], "LOAD") == "GOAD GOLD"
+  expect plan_after([], ["READ", "ROAD", "LOAD", "GOAD"], "LOAD") == "GOAD"
+
+  // HEAD is one letter from READ too.
+  expect plan_after([], ["HEAD", "HEAT"], "READ") == ""
+}
+
+test "a defeat cuts the plan at that step, or to the motions that are left" {
+  expect plan_after([], ["HEAD", "HEAT"], "HEAD") == ""
+  expect plan_after([], ["READ", "HEAD"], "HEAD") == "READ HEAD"
+  expect plan_after([], ["LOAD", "ROAD", "TOAD", "GOAD", "GOLD"], "HEAD") == "LOAD ROAD TOAD GOAD"
+}
+
+test "taking back a carried motion puts its word at the front of a plan that isn't empty" {
+  expect plan_after(["LOAD"], ["GOAD", "GOLD"], none) == "LOAD GOAD GOLD"
+  expect plan_after(["LOAD"], ["ROAD", "READ", "LEAD", "LEAP"], none) == "LOAD ROAD READ"
+  expect plan_after(["LOAD"], [], none) == ""
+  expect plan_after(["HEAD"], ["LOAD"], none) == "LOAD"
+}
+
+test "what was cut from a saved plan doesn't come back when the game moves" {
+  expect plan_after(["HEAD"], ["HEAD", "HEAT"], none) == ""
+  expect plan_after(["LOAD"], ["GOLD"], none) == ""
+  expect plan_after([], ["HEAT", "LOAD", "GOAD"], "LOAD") == ""
+}
+
+test "a step lapses if the plan has changed since it was weighed" {
+  var progress = Progress { planned: ["READ"] }
+  progress.add_to_plan(lead_to_gold(), Motion { law: "LEAD", word: "HEAD" })
+  expect progress == Progress { planned: ["READ"] }
+  progress.add_to_plan(lead_to_gold(), Motion { law: "READ", word: "HEAD" })
+  expect progress == Progress { planned: ["READ", "HEAD"] }
+}
+
+test "an older save has an empty plan, and a damaged plan loses none of the game" {
+  (saved, kept) = each(
+    (`{"proposals":["LOAD"],"was_helped":false,"most_seals":0}`, ""),
+    (`{"proposals":["LOAD"],"planned":["GOAD","HORSE","GOLD"]}`, "GOAD"),
+    (`{"proposals":["LOAD"],"planned":["éé",""]}`, ""),
+  )
+  plan = json.decode<Progress>(saved).plan(lead_to_gold())
+  expect plan.sitting.law() == "LOAD" and plan.chain.join(" ") == kept
+}
