@@ -8,6 +8,7 @@
   --faded: #675f50;
   --paper: #fffaec;
   --linen: #efe2c2;
+  --chalk: #e9f0f3;
   --rule: #d3c29a;
   --madder: #a63d2a;
   --woad: #35566b;

@@ -25,6 +25,7 @@
 
 .tools { display: flex; flex-wrap: wrap; gap: 6px }
 .tools button { flex: auto; padding-inline: 8px }
+.tools [aria-pressed="true"] { border-color: var(--woad); background: var(--woad); color: var(--paper) }
 
 @media (max-width: 940px) {
   .chamber { display: flex; flex-direction: column; align-items: stretch; gap: 10px }

@@ -7,6 +7,7 @@ import ./minutes { Minutes }
 import ./order_paper { open_session }
 import ./reckoning { Reckoning }
 import ./seals { Awards }
+import ./slate { Slate }
 import ./speaker
 
 pub view Chamber(number: docket.Number) {
@@ -29,11 +30,18 @@ pub view Chamber(number: docket.Number) {
 }
 
 view Speaker(play: game, number: docket.Number) {
-  live ruling = speaker.ruling(play.sitting, play.scene)
+  live ruling = speaker.ruling(play.plan, play.scene)
 
   <div id="speaker" class="speaker" tabindex="-1">
     <p role="status"><strong>{@ruling.headline}</strong> " " <span>{@ruling.detail}</span></p>
     match play.sitting.outcome() {
+      :undecided if play.is_planning => <button
+        class="primary"
+        disabled={play.scene is not :weighed(_)}
+        on.click={play.add_to_plan()}
+      >
+        "Add to the plan"
+      </button>
       :undecided if play.hint is none and play.scene is :divided(_) => {
         <button class="primary" on.click={play.retreat()}>
           "Take back {play.sitting.motions_astray()}"
@@ -57,6 +65,13 @@ view Speaker(play: game, number: docket.Number) {
 view Papers(play: game) {
   <div class="papers">
     <div class="tools">
+      <button
+        aria-pressed={play.is_planning}
+        disabled={play.sitting.outcome() != :undecided or play.is_dividing}
+        on.click={play.toggle_planning()}
+      >
+        "Plan"
+      </button>
       <button disabled={play.hint is none or play.is_dividing} on.click={play.give_hint()}>
         "Hint"
       </button>
@@ -67,8 +82,17 @@ view Papers(play: game) {
         "Start again"
       </button>
     </div>
+    if play.is_planning or not play.plan.chain.is_empty() {
+      <Slate
+        plan={play.plan}
+        is_planning={play.is_planning}
+        is_locked={play.is_dividing}
+        on.strike={play.strike_after(value)}
+      />
+    }
     <Desk
-      sitting={play.sitting}
+      plan={play.plan}
+      is_planning={play.is_planning}
       draft={play.scene.draft()}
       is_locked={play.is_dividing}
       on.choose={play.choose(value)}

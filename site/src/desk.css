@@ -35,6 +35,12 @@ p { margin: 0 }
 
 .matched { background: var(--gold); color: var(--ink) }
 
+/* A law is sewn in solid color, and a planned word is only sketched. */
+.planning { border: 1px dashed var(--woad); background: var(--chalk) }
+.supposing { color: var(--woad); font-style: italic; text-align: center }
+.planned .tile { outline-offset: -2px; background: none; color: var(--woad); font-style: italic; font-weight: 400 }
+.planned .matched { background: color-mix(in srgb, var(--gold) 30%, transparent) }
+
 @keyframes turn-over { from { transform: perspective(300px) rotateX(90deg) } }
 
 .loathers, .no-offers, .legend { color: var(--faded); font-size: 0.9rem; text-align: center }

@@ -1,25 +1,39 @@
-// The player's desk: the law, the goal, and the words that can be proposed.
+// The player's desk: the law, the goal, and the words that can be proposed or planned.
+import ./plan { Plan }
 import ./sitting { Motion, Sitting }
 import ./wording
 import ./words { Place, Word, word_size }
 
-pub view Desk(sitting: Sitting, draft: Motion?, is_locked: Bool, on.choose: Word) {
-  <section id="desk" class="desk" aria-label="Amendments" tabindex="-1">
+pub view Desk(plan: Plan, is_planning: Bool, draft: Motion?, is_locked: Bool, on.choose: Word) {
+  live sitting = plan.sitting
+
+  // This is the word on the tiles, whose amendments are offered.
+  live base = if is_planning { plan.last_word() } else { @sitting.law() }
+  live is_planned = @base != @sitting.law()
+
+  <section
+    id="desk"
+    class="desk"
+    class.planning={is_planning}
+    aria-label="Amendments"
+    tabindex="-1"
+  >
     <header>
-      <Aim sitting={sitting}/>
-      <Allowance left={sitting.motions_left()} allotted={sitting.session.allotted}/>
+      <Aim sitting={@sitting}/>
+      <Allowance left={@sitting.motions_left()} allotted={@sitting.session.allotted}/>
     </header>
-    <div class="places">
+    if @is_planned {
+      <p class="supposing">"{@base} is only planned. It isn’t the law."</p>
+    }
+    <div class="places" class.planned={@is_planned}>
       for place in 0..word_size {
         <div class="place" role="group" aria-label="Letter {place + 1}">
-          <Tile
-            letter={sitting.law()[place]}
-            wanted={sitting.session.goal[place]}
-            key={sitting.law()[place]}
-          />
-          if sitting.outcome() == :undecided {
+          <Tile letter={@base[place]} wanted={@sitting.session.goal[place]} key={@base[place]}/>
+          if @sitting.outcome() == :undecided {
             <Offers
-              sitting={sitting}
+              plan={plan}
+              is_planning={is_planning}
+              base={@base}
               place={place}
               draft={draft}
               is_locked={is_locked}
@@ -29,11 +43,11 @@ pub view Desk(sitting: Sitting, draft: Motion?, is_locked: Bool, on.choose: Word
         </div>
       }
     </div>
-    if sitting.outcome() == :undecided {
+    if @sitting.outcome() == :undecided {
       <p class="legend">
         "♥ counts the riders who love the new letter."
         <br/>
-        "Press a word to weigh it, and again to call the vote."
+        "Press a word to weigh it, and again to {if is_planning { "add it to the plan" } else { "call the vote" }}."
       </p>
     }
   </section>
@@ -68,24 +82,31 @@ view Tile(letter: u8, wanted: u8) {
   <div class="tile" class.matched={letter == wanted}>"{Char(letter)}"</div>
 }
 
-view Offers(sitting: Sitting, place: Place, draft: Motion?, is_locked: Bool, on.choose: Word) {
-  live law = sitting.law()
-  live house = sitting.session.house
+view Offers(
+  plan: Plan,
+  is_planning: Bool,
+  base: Word,
+  place: Place,
+  draft: Motion?,
+  is_locked: Bool,
+  on.choose: Word,
+) {
+  live house = plan.sitting.session.house
 
-  <p class="loathers">"loathed by {@house.loathers(@law[place])}"</p>
+  <p class="loathers">"loathed by {@house.loathers(base[place])}"</p>
 
-  offered = words.amendments_at(@law, place)
+  offered = words.amendments_at(base, place)
 
   for word in offered {
-    motion = Motion { law: @law, word }
-    was_defeated = sitting.has_defeated(motion)
+    motion = Motion { law: base, word }
+    was_defeated = plan.sitting.has_defeated(motion)
     <button
       class="offer"
       class.defeated={was_defeated}
       aria-label={word}
       aria-describedby="note-{word}"
       aria-pressed={draft == motion}
-      disabled={is_locked or was_defeated}
+      disabled={is_locked or was_defeated or (is_planning and not plan.can_add(word))}
       on.click={on.choose(word)}
     >
       <span class="word">{word[..place]} <b>"{Char(word[place])}"</b> {word[place + 1..]}</span>

@@ -14,6 +14,7 @@ pub helper game(number: docket.Number) {
     storage.slot(progress.storage_key(number), Progress {}, on.outside_change: drop_business())
 
   var business: Scene? = none
+  var wants_to_plan = false
 
   // A vote is saved as it's called, but the page goes on showing this until the riders arrive.
   var before_vote: Progress? = none
@@ -21,20 +22,53 @@ pub helper game(number: docket.Number) {
 
   pub live session = docket.session_for(number)
   pub live sitting = @shown.sitting(@session)
+  pub live plan = @shown.plan(@session)
   pub live seals = @shown.seals(@session)
   pub live hint = @sitting.best_word()
   pub live has_begun = not @sitting.motions.is_empty()
-  pub live can_start_again = @has_begun or @shown.was_helped
+  pub live can_start_again = @has_begun or @shown.was_helped or not @plan.chain.is_empty()
+
+  // Another tab may finish the game while this one is planning.
+  pub live is_planning = @wants_to_plan and @sitting.outcome() == :undecided
 
   // While there's no new business, the riders stay where the latest vote left them.
-  pub live scene: Scene =
-    @business else @sitting.motions.last().map(motion => Scene.divided(motion)) else :assembled
+  live lull: Scene = @sitting.motions.last().map(motion => Scene.divided(motion)) else :assembled
+  pub live scene: Scene = @business else if @is_planning { :planning } else { @lull }
 
   pub live is_dividing = @scene is :dividing(_)
 
-  // Choosing a word a second time calls its vote, which saves a trip across the page.
+  // Choosing a word a second time calls its vote or plans it, which saves a trip across the page.
   pub fn choose(word: Word) {
-    if @scene.draft()?.word == word { call_vote() } else { draft(word) }
+    is_chosen = @scene.draft()?.word == word
+    if @is_planning {
+      if is_chosen { add_to_plan() } else { weigh(word) }
+    } else {
+      if is_chosen { call_vote() } else { draft(word) }
+    }
+  }
+
+  pub fn toggle_planning() {
+    @wants_to_plan = not @is_planning
+    drop_business()
+  }
+
+  pub fn add_to_plan() {
+    :weighed(step) = copy @scene else return
+    current = copy @session
+    @saved.change(it => it.add_to_plan(current, step))
+    clear_business()
+    Window.focus("desk")
+  }
+
+  pub fn strike_after(word: Word) {
+    current = copy @session
+    @saved.change(it => it.strike_after(current, word))
+    if @is_planning {
+      clear_business()
+    } else if @plan.chain.is_empty() {
+      // The plan has gone from the page, and so has the button that had the focus.
+      Window.focus("desk")
+    }
   }
 
   pub action call_vote() {
@@ -55,6 +89,7 @@ pub helper game(number: docket.Number) {
   pub action try_direct_jump() {
     skip if running
 
+    @wants_to_plan = false
     motion = Motion { law: @session.start, word: @session.goal }
     await divide(motion)
     @business = :polled(motion)
@@ -63,6 +98,7 @@ pub helper game(number: docket.Number) {
 
   pub fn give_hint() {
     draft(@hint else return)
+    @wants_to_plan = false
     @saved.change(it => it.was_helped = true)
   }
 
@@ -84,6 +120,10 @@ pub helper game(number: docket.Number) {
   }
 
   fn draft(word: Word) { @business = :drafted(Motion { law: @sitting.law(), word }) }
+
+  fn weigh(word: Word) {
+    @business = :weighed(Motion { law: @plan.last_word(), word })
+  }
 
   fn divide(motion: Motion) {
     @business = :dividing(motion)

@@ -7,12 +7,14 @@ pub type Scene =
   | dividing(Motion)  // The riders are on their way to vote.
   | divided(Motion)
   | polled(Motion)  // The direct jump has been tried, in a straw poll that binds nobody.
+  | planning
+  | weighed(Motion)  // The player has chosen a step for the plan, and hasn't added it yet.
 
 // The motion that's been chosen, but not yet counted.
 pub fn Scene.draft(self) -> Motion? {
   match self {
-    :drafted(motion) | :dividing(motion) => motion
-    :assembled | :divided(_) | :polled(_) => none
+    :drafted(motion) | :dividing(motion) | :weighed(motion) => motion
+    :assembled | :divided(_) | :polled(_) | :planning => none
   }
 }
 
@@ -20,7 +22,7 @@ pub fn Scene.draft(self) -> Motion? {
 pub fn Scene.division(self) -> Motion? {
   match self {
     :dividing(motion) | :divided(motion) | :polled(motion) => motion
-    :assembled | :drafted(_) => none
+    :assembled | :drafted(_) | :planning | :weighed(_) => none
   }
 }
 

@@ -1,17 +1,22 @@
 // What the Speaker tells the player.
+import ./plan { Plan }
 import ./scene { Scene }
 import ./sitting { Motion, Sitting }
 import ./wording { tally }
 
 pub data Ruling { headline: Text, detail: Text }
 
-pub fn ruling(sitting: Sitting, scene: Scene) -> Ruling {
+pub fn ruling(plan: Plan, scene: Scene) -> Ruling {
+  sitting = plan.sitting
   match scene {
     :assembled => Ruling {
       headline: "Turn {sitting.law()} into {sitting.session.goal}, one letter at a time.",
       detail: "Choose a word. A rider votes aye only if it scores higher on their banner, and five ayes carry it.",
     }
-    :drafted(motion) => question(motion)
+    :drafted(motion) => Ruling {
+      headline: "Shall {motion.law} become {motion.word}?",
+      detail: how_to_count(motion),
+    }
     :dividing(motion) => Ruling {
       headline: "Division! Clear the field!",
       detail: "Those for {motion.word} ride to the right, and those against to the left.",
@@ -21,16 +26,33 @@ pub fn ruling(sitting: Sitting, scene: Scene) -> Ruling {
       headline: "Straight from {motion.law} to {motion.word}? Defeated, {tally(sitting.session.house, motion)}.",
       detail: "Nobody wants it, so you’ll have to go the long way round. That straw poll cost you no motion.",
     }
+    :planning => Ruling {
+      headline: "This is only a plan. The law still reads {sitting.law()}.",
+      detail: what_to_plan(plan),
+    }
+    :weighed(step) => Ruling {
+      headline: "Plan {step.word} after {step.law}?",
+      detail: how_to_count(step),
+    }
   }
 }
 
-fn question(motion: Motion) -> Ruling {
+fn how_to_count(motion: Motion) -> Text {
   swap = motion.swap() else panic("only an amendment can be drafted")
-  Ruling {
-    headline: "Shall {motion.law} become {motion.word}?",
-    detail: "Read the banners: you need five riders who rate {Char(swap.inserted)} above {Char(swap.struck)}. "
-      + "A letter that isn’t on a banner counts 0.",
+  "Read the banners: you need five riders who rate {Char(swap.inserted)} above {Char(swap.struck)}. "
+    + "A letter that isn’t on a banner counts 0."
+}
+
+fn what_to_plan(plan: Plan) -> Text {
+  if plan.reaches_goal() {
+    return "Nothing can follow the goal. Put the plan to see how they vote."
   }
+
+  if plan.is_full() {
+    return "The plan takes every motion that’s left, so nothing more can be added."
+  }
+
+  "Choose a word to follow {plan.last_word()}. Planning calls no vote and uses no motion."
 }
 
 fn verdict(sitting: Sitting, motion: Motion) -> Ruling {
@@ -67,5 +89,6 @@ pub fn inscription(sitting: Sitting, scene: Scene) -> Text {
     :divided(motion) if motion.word == sitting.law() => "HERE {motion.word} IS MADE LAW"
     :divided(motion) => "HERE {motion.word} IS THROWN OUT"
     :polled(motion) => "HERE NOBODY WANTS {motion.word}"
+    :planning | :weighed(_) => "HERE A SCHEME IS HATCHED"
   }
 }

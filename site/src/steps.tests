@@ -1,5 +1,5 @@
 // Steps that the page tests share.
-import test_tabs { BrowserTab, css, wait }
+import test_tabs { BrowserTab, css, open_tab, wait }
 
 pub const work_to_play = "CORK COOK COOP CLOP PLOP PLOY PLAY"
 
@@ -16,6 +16,24 @@ pub fn put(tab: BrowserTab, proposals: Str) {
   }
 }
 
+// Weighs each word in turn, and adds it to the plan. Planning has to be on.
+pub fn add(tab: BrowserTab, planned: Str) {
+  for word in planned.words() {
+    tab.click(word)
+    tab.click(word)
+  }
+}
+
+// Opens a fresh session, switches planning on, and adds the words.
+pub fn open_and_plan(number: Int, planned: Str) -> BrowserTab {
+  tab = open_tab("/?session={number}")
+  tab.click("Plan")
+  add(tab, planned)
+  tab
+}
+
+pub fn strike_after(tab: BrowserTab, word: Str) { tab.click(css(".slate li button", text: word)) }
+
 pub fn follow_hints(tab: BrowserTab) {
   while tab.is_enabled("Hint") {
     tab.click("Hint")
@@ -26,6 +44,9 @@ pub fn follow_hints(tab: BrowserTab) {
 
 pub fn text_of(tab: BrowserTab, selector: Str) -> Text { tab.texts(css(selector)).join(" ") }
 pub fn law(tab: BrowserTab) -> Text { tab.texts(css(".tile")).join("") }
+pub fn plan(tab: BrowserTab) -> Text { text_of(tab, ".slate .step") }
+pub fn is_planning(tab: BrowserTab) -> Bool { tab.attribute("Plan", "aria-pressed") == "true" }
+pub fn offers(tab: BrowserTab) -> Text { text_of(tab, ".offer:enabled .word") }
 pub fn headline(tab: BrowserTab) -> Text { text_of(tab, ".speaker strong") }
 pub fn detail(tab: BrowserTab) -> Text { text_of(tab, ".speaker p span") }
 pub fn allowance(tab: BrowserTab) -> Text { text_of(tab, ".allowance") }
