@@ -30,11 +30,18 @@ pub view Chamber(number: docket.Number) {
 }
 
 view Speaker(play: game, number: docket.Number) {
-  live ruling = speaker.ruling(play.plan, play.scene)
+  live ruling = speaker.ruling(play.plan, play.scene, play.is_putting)
 
   <div id="speaker" class="speaker" tabindex="-1">
     <p role="status"><strong>{@ruling.headline}</strong> " " <span>{@ruling.detail}</span></p>
     match play.sitting.outcome() {
+      :undecided if play.is_putting => <button
+        autofocus
+        class="primary"
+        on.click={play.stop_putting()}
+      >
+        "Stop"
+      </button>
       :undecided if play.is_planning => <button
         class="primary"
         disabled={play.scene is not :weighed(_)}
@@ -67,15 +74,15 @@ view Papers(play: game) {
     <div class="tools">
       <button
         aria-pressed={play.is_planning}
-        disabled={play.sitting.outcome() != :undecided or play.is_dividing}
+        disabled={play.sitting.outcome() != :undecided or play.is_busy}
         on.click={play.toggle_planning()}
       >
         "Plan"
       </button>
-      <button disabled={play.hint is none or play.is_dividing} on.click={play.give_hint()}>
+      <button disabled={play.hint is none or play.is_busy} on.click={play.give_hint()}>
         "Hint"
       </button>
-      <button disabled={not play.has_begun or play.is_dividing} on.click={play.take_back()}>
+      <button disabled={not play.has_begun or play.is_busy} on.click={play.take_back()}>
         "Take back"
       </button>
       <button disabled={not play.can_start_again} on.click={play.start_again()}>
@@ -86,15 +93,16 @@ view Papers(play: game) {
       <Slate
         plan={play.plan}
         is_planning={play.is_planning}
-        is_locked={play.is_dividing}
+        is_locked={play.is_busy}
         on.strike={play.strike_after(value)}
+        on.put={play.put_plan()}
       />
     }
     <Desk
       plan={play.plan}
       is_planning={play.is_planning}
       draft={play.scene.draft()}
-      is_locked={play.is_dividing}
+      is_locked={play.is_busy}
       on.choose={play.choose(value)}
     />
     if play.sitting.outcome() == :won {
@@ -104,10 +112,7 @@ view Papers(play: game) {
     if play.has_begun {
       <Minutes sitting={play.sitting}/>
     } else {
-      <button
-        disabled={play.is_dividing or play.scene is :polled(_)}
-        on.click={play.try_direct_jump()}
-      >
+      <button disabled={play.is_busy or play.scene is :polled(_)} on.click={play.try_direct_jump()}>
         "Why not just ask for {play.session.goal}?"
       </button>
     }

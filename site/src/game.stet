@@ -8,6 +8,9 @@ import ./scene { Scene }
 import ./sitting { Motion }
 import ./words { Word }
 
+// The house rests between a plan's votes, so that each count can be read.
+const rest_time = 1s
+
 // The slot's key is read once, so a view that has a game needs `number` as its own key.
 pub helper game(number: docket.Number) {
   live saved =
@@ -15,6 +18,7 @@ pub helper game(number: docket.Number) {
 
   var business: Scene? = none
   var wants_to_plan = false
+  pub var is_putting = false
 
   // A vote is saved as it's called, but the page goes on showing this until the riders arrive.
   var before_vote: Progress? = none
@@ -35,7 +39,7 @@ pub helper game(number: docket.Number) {
   live lull: Scene = @sitting.motions.last().map(motion => Scene.divided(motion)) else :assembled
   pub live scene: Scene = @business else if @is_planning { :planning } else { @lull }
 
-  pub live is_dividing = @scene is :dividing(_)
+  pub live is_busy = @scene is :dividing(_) or @is_putting
 
   // Choosing a word a second time calls its vote or plans it, which saves a trip across the page.
   pub fn choose(word: Word) {
@@ -81,9 +85,41 @@ pub helper game(number: docket.Number) {
     await divide(motion)
     clear_business()
     herald.sound(call_after(motion))
+    if @is_putting and @plan.goes_on_after(motion) { return }
+    stop_putting()
 
     // The button that had the focus is now gone or disabled.
     Window.focus(if @sitting.outcome() == :undecided { "desk" } else { "speaker" })
+  }
+
+  pub fn put_plan() {
+    @wants_to_plan = false
+    @is_putting = true
+  }
+
+  // The vote in hand is an action of its own, so it goes on to its end.
+  pub fn stop_putting() { @is_putting = false }
+
+  // An action would go on calling votes once the player had opened another session. A task doesn't.
+  task call_planned_votes {
+    run while @is_putting
+
+    while @plan.chain.first() is some(word) {
+      draft(word)
+      call_vote()
+      await until not call_vote.running
+      await sleep(rest_time)
+    }
+
+    stop_putting()
+  }
+
+  // A browser may keep a page that the player has left, and let it run on when they come back.
+  task stop_when_out_of_sight {
+    run while @is_putting
+
+    await Window.wait_for(["visibilitychange", "pagehide"])
+    stop_putting()
   }
 
   pub action try_direct_jump() {
@@ -137,6 +173,7 @@ pub helper game(number: docket.Number) {
   }
 
   fn drop_business() {
+    stop_putting()
     call_vote.stop()
     try_direct_jump.stop()
     clear_business()

@@ -113,6 +113,11 @@ pub fn Plan.after_taking_back(self, earlier: Sitting) -> Plan {
   Plan(earlier, [@sitting.law()] + @chain)
 }
 
+// Whether a plan that's being put goes on, now that `motion` has been counted.
+pub fn Plan.goes_on_after(self, motion: Motion) -> Bool {
+  @sitting.law() == motion.word and @sitting.best_word() is not none and not @chain.is_empty()
+}
+
 // The rule for adding a word never consults the banners. If two houses have the same minutes, it
 // gives the same answer in both, however they'd vote.
 pub proof fn adding_gives_no_vote_away(plan: Plan, other: Plan, word: Word) {

@@ -7,10 +7,11 @@
   background: var(--chalk);
 }
 
-header { display: flex; align-items: center; gap: 8px }
+header { display: flex; flex-wrap: wrap; align-items: center; gap: 0 8px }
 h2 { margin: 0; color: var(--woad); font-size: 0.8rem; letter-spacing: 0.15em; text-transform: uppercase }
 p { margin: 0; color: var(--faded); font-size: 0.9rem }
-.length { flex: 1 }
+.length { flex: auto }
+.put { padding-inline: 10px; border-color: var(--ink); background: var(--gold); font-weight: 700 }
 b { color: var(--madder) }
 
 ol { display: flex; flex-wrap: wrap; gap: 4px 2px; margin: 0; padding: 0; list-style: none }

@@ -2,7 +2,7 @@
 import ./plan { Plan }
 import ./words { Word }
 
-pub view Slate(plan: Plan, is_planning: Bool, is_locked: Bool, on.strike: Word) {
+pub view Slate(plan: Plan, is_planning: Bool, is_locked: Bool, on.strike: Word, on.put) {
   live law = plan.sitting.law()
   live goal = plan.sitting.session.goal
 
@@ -12,6 +12,9 @@ pub view Slate(plan: Plan, is_planning: Bool, is_locked: Bool, on.strike: Word) 
       <p class="length">
         "{plan.chain.size} of {plan.sitting.motions_left().with_noun("motion", "motions")}"
       </p>
+      <button class="put" disabled={is_locked or plan.chain.is_empty()} on.click={on.put()}>
+        "Put the plan"
+      </button>
     </header>
     <ol>
       <li>

@@ -6,7 +6,7 @@ import ./wording { tally }
 
 pub data Ruling { headline: Text, detail: Text }
 
-pub fn ruling(plan: Plan, scene: Scene) -> Ruling {
+pub fn ruling(plan: Plan, scene: Scene, is_putting: Bool) -> Ruling {
   sitting = plan.sitting
   match scene {
     :assembled => Ruling {
@@ -20,6 +20,10 @@ pub fn ruling(plan: Plan, scene: Scene) -> Ruling {
     :dividing(motion) => Ruling {
       headline: "Division! Clear the field!",
       detail: "Those for {motion.word} ride to the right, and those against to the left.",
+    }
+    :divided(motion) if is_putting and plan.chain.first() is some(next) => Ruling {
+      ..verdict(sitting, motion),
+      detail: "The plan goes on with {next}.",
     }
     :divided(motion) => verdict(sitting, motion)
     :polled(motion) => Ruling {

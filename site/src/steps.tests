@@ -32,6 +32,12 @@ pub fn open_and_plan(number: Int, planned: Str) -> BrowserTab {
   tab
 }
 
+// Presses "Put the plan", and waits for longer than any plan takes.
+pub fn put_plan(tab: BrowserTab) {
+  tab.click("Put the plan")
+  wait(1m)
+}
+
 pub fn strike_after(tab: BrowserTab, word: Str) { tab.click(css(".slate li button", text: word)) }
 
 pub fn follow_hints(tab: BrowserTab) {
@@ -46,6 +52,7 @@ pub fn text_of(tab: BrowserTab, selector: Str) -> Text { tab.texts(css(selector)
 pub fn law(tab: BrowserTab) -> Text { tab.texts(css(".tile")).join("") }
 pub fn plan(tab: BrowserTab) -> Text { text_of(tab, ".slate .step") }
 pub fn is_planning(tab: BrowserTab) -> Bool { tab.attribute("Plan", "aria-pressed") == "true" }
+pub fn minutes(tab: BrowserTab) -> Text { text_of(tab, ".entry b, .entry .result") }
 pub fn offers(tab: BrowserTab) -> Text { text_of(tab, ".offer:enabled .word") }
 pub fn headline(tab: BrowserTab) -> Text { text_of(tab, ".speaker strong") }
 pub fn detail(tab: BrowserTab) -> Text { text_of(tab, ".speaker p span") }
