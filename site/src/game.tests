@@ -1,7 +1,10 @@
 import random
 import test_tabs { BrowserTab, css, open_tab, wait }
-import ./model { Model, neighbors }
-import ./steps { allowance, banners, call_vote, detail, law, put, text_of, work_to_play }
+import ./model { Model, neighbors, second_session }
+import ./steps {
+  add, allowance, banners, call_vote, detail, law, plan, put, put_plan, strike_after, text_of,
+  work_to_play,
+}
 
 with test_tabs
 
@@ -138,10 +141,22 @@ test "the game goes on when nothing can be saved" {
   expect law(tab) == "COOK"
 }
 
-type Move = any_word | losing_word | best_word | hint | take_back | retreat | start_again | reload
+type Move =
+  | any_word
+  | losing_word
+  | best_word
+  | hint
+  | take_back
+  | retreat
+  | start_again
+  | reload
+  | plan_any
+  | plan_carried
+  | strike
+  | put_plan
 
 // Makes the move in both the page and the model, if the model says that it can be made. It doesn't
-// wait for the riders.
+// wait for the riders, unless it puts the plan.
 fn make(move: Move, tab: BrowserTab, edit plain: Model, edit rng: random.Rng) {
   match move {
     :any_word | :losing_word if not plain.is_over() => {
@@ -173,17 +188,39 @@ fn make(move: Move, tab: BrowserTab, edit plain: Model, edit rng: random.Rng) {
       while not plain.is_in_reach() { plain.take_back() }
       tab.click("Take back {before - plain.proposals.size}")
     }
-    :start_again if plain.was_helped or not plain.proposals.is_empty() => {
+    :start_again
+        if plain.was_helped or not plain.proposals.is_empty() or not plain.plan.is_empty() => {
       tab.click("Start again")
       plain.start_again()
     }
     :reload => tab.reload()
+    :plan_any | :plan_carried if not plain.is_over() => {
+      tab.click("Plan")
+      var offered = plain.plannable()
+      expect tab.texts(css(".offer:enabled .word")).sorted() == offered
+      last = plain.plan.last() else plain.law()
+      if move == :plan_carried { offered.retain(word => plain.ayes(last, word) >= 5) }
+      if rng.choice(offered) is some(word) {
+        add(tab, word)
+        plain.plan.push(word)
+      }
+
+      tab.click("Plan")
+    }
+    :strike if not plain.plan.is_empty() => {
+      plain.plan.truncate(rng.below(plain.plan.size + 1))
+      strike_after(tab, plain.plan.last() else plain.law())
+    }
+    :put_plan if not plain.plan.is_empty() => {
+      put_plan(tab)
+      plain.put_plan()
+    }
     else => {}
   }
 }
 
 fn expect_to_agree(tab: BrowserTab, plain: Model) {
-  expect law(tab) == plain.law()
+  expect law(tab) == plain.law() and plan(tab) == plain.plan.join(" ")
   expect allowance(tab).cut(' ').0 == "{plain.motions_left()}"
   expect tab.texts(css(".offer .word")).sorted()
     == if plain.is_over() { [] } else { neighbors(plain.law()) }
@@ -225,12 +262,7 @@ fn follow_with(sequel: Sequel, tab: BrowserTab) {
 // Plays the second session, and returns the model as it ends up.
 fn play_beside_model(moves: [Move], sequel: Sequel = :patience) -> Model {
   tab = open_tab("/?session=2")
-  var plain = Model {
-    start: "LEAD",
-    goal: "GOLD",
-    banners: "LMOKGD RPAEGD BSDLAO NAGRSD XDGAYO YLOFGS DAMOEL WULAOY ADTOLE",
-  }
-
+  var plain = second_session()
   var rng = random.new(1)
   for move in moves {
     make(move, tab, edit plain, edit rng)
@@ -273,7 +305,24 @@ test "each kind of move counts, however soon the player leaves" {
 test "the page agrees with a plain model through random play" {
   set_time_limit(180s)
   var rng = random.new(2)
-  choices: List<Move> = [:any_word, :any_word, :best_word, :best_word, :best_word] + Move.all
+  choices: List<Move> =
+    [:any_word, :any_word, :best_word, :best_word, :best_word] + Move.all[..Int(Move.plan_any)]
   plain = play_beside_model(List.filled_by(100, _ => choices[rng.below(choices.size)]))
   expect plain.most_seals > 0
+}
+
+test "each change to the plan is saved, however soon the player leaves" {
+  set_time_limit(180s)
+  plain = play_beside_model(
+    [:plan_carried, :plan_carried, :plan_carried, :strike, :plan_any, :losing_word, :take_back],
+    sequel: each(:reload_at_once, :turn_to_another_session),
+  )
+  expect not plain.plan.is_empty()
+}
+
+test "the page agrees with a plain model through random planning" {
+  set_time_limit(180s)
+  var rng = random.new(3)
+  choices: List<Move> = List.filled(6, Move.plan_carried) + [:put_plan, :take_back] + Move.all
+  _ = play_beside_model(List.filled_by(80, _ => choices[rng.below(choices.size)]))
 }

@@ -8,6 +8,17 @@ pub data Model {
   proposals: List<Text> = [],
   was_helped: Bool = false,
   most_seals: Int = 0,
+  plan: List<Text> = [],
+  // Each is a law and the word that failed to replace it, or none for a motion that carried.
+  defeats: List<(Text, Text)?> = [],
+}
+
+pub fn second_session() -> Model {
+  Model {
+    start: "LEAD",
+    goal: "GOLD",
+    banners: "LMOKGD RPAEGD BSDLAO NAGRSD XDGAYO YLOFGS DAMOEL WULAOY ADTOLE",
+  }
 }
 
 pub fn neighbors(law: Str) -> List<Text> {
@@ -64,16 +75,50 @@ pub fn Model.seals(self) -> List<Text> {
 }
 
 pub fn Model.put(edit self, word: Str) {
+  is_carried = @ayes(@law(), word) >= 5
+  @defeats.push(if is_carried { none } else { (@law(), Text(word)) })
   @proposals.push(word)
   @most_seals = max(@most_seals, @seals().size)
+  while is_carried and not @plan.is_empty() {
+    if @plan.remove(0) == word { break }
+  }
+
+  @cut_plan()
 }
 
 pub fn Model.take_back(edit self) {
-  _ = @proposals.pop()
+  word = @proposals.pop() else return
+  was_carried = @defeats.remove(@proposals.size) is none
   @was_helped = true
+  if was_carried and not @plan.is_empty() { @plan.insert(0, word) }
+  @cut_plan()
 }
 
-pub fn Model.start_again(edit self) { (@proposals, @was_helped) = ([], false) }
+pub fn Model.start_again(edit self) {
+  (@proposals, @defeats, @plan, @was_helped) = ([], [], [], false)
+}
+
+// The words that can be added to the plan.
+pub fn Model.plannable(self) -> List<Text> {
+  chain = [@law()] + @plan
+  last = chain[chain.size - 1]
+  if chain.has(@goal) or @plan.size >= @motions_left() { return [] }
+  neighbors(last).filter(word => not chain.has(word) and not @defeats.has(some((last, word))))
+}
+
+fn Model.cut_plan(edit self) {
+  for word in replace(edit @plan, []) {
+    if not @plannable().has(word) { break }
+    @plan.push(word)
+  }
+}
+
+pub fn Model.put_plan(edit self) {
+  for word in copy @plan {
+    @put(word)
+    if @law() != word or not @is_in_reach() { break }
+  }
+}
 
 // The words that begin a shortest win, if there are enough motions left for one.
 pub fn Model.best_words(self) -> List<Text> {

@@ -1,4 +1,6 @@
+import ./docket
 import ./fixtures { lead_to_gold }
+import ./model { neighbors, second_session }
 
 fn seals_for(proposals: List<Word>, was_helped: Bool = false) -> List<Seal> {
   Progress { proposals, was_helped }.seals(lead_to_gold())
@@ -89,4 +91,51 @@ test "an older save has an empty plan, and a damaged plan loses none of the game
   )
   plan = json.decode<Progress>(saved).plan(lead_to_gold())
   expect plan.sitting.law() == "LOAD" and plan.chain.join(" ") == kept
+}
+
+type Step = add(u8) | strike(u8) | call(u8) | call_planned(u8) | take_back | start_again
+
+// A few words that are close together, so that plans and motions often meet.
+const nearby: List<Text> = ["DEAD", "GOAD", "GOAL", "GOLD", "LEAD", "LOAD", "READ", "ROAD", "TOAD"]
+
+fn pick(offered: [Text], choice: u8) -> Word? {
+  if offered.is_empty() { return none }
+  Word(offered[Int(choice) % offered.size])
+}
+
+test "the plan agrees with a plain model, however the game moves" (steps: List<Step>) {
+  set_time_limit(120s)
+  session = docket.session_for(2)
+  var progress = Progress {}, plain = second_session()
+  for step in steps {
+    law = Word(plain.law())
+    last = Word(plain.plan.last() else law)
+    match step {
+      :add(choice) => {
+        word = pick(neighbors(last).filter(other => nearby.has(other)), choice) else continue
+        progress.add_to_plan(session, Motion { law: last, word })
+        if plain.plannable().has(word) { plain.plan.push(word) }
+      }
+      :strike(choice) => {
+        plain.plan.truncate(Int(choice) % (plain.plan.size + 1))
+        progress.strike_after(session, Word(plain.plan.last() else law))
+      }
+      :call(choice) | :call_planned(choice) => {
+        wanted = if step is :call(_) { nearby } else { plain.plan }
+        word = pick(neighbors(law).filter(other => wanted.has(other)), choice) else continue
+        progress.propose(session, Motion { law, word })
+        if not plain.is_over() { plain.put(word) }
+      }
+      :take_back => {
+        progress.take_back(session)
+        plain.take_back()
+      }
+      :start_again => {
+        progress.start_again()
+        plain.start_again()
+      }
+    }
+
+    expect progress.planned == plain.plan and progress.sitting(session).law() == plain.law()
+  }
 }
