@@ -35,5 +35,14 @@ pub view Guide(on.close) {
     <p>
       "Your votes come from riders who love the new letter or loathe the old one. Every session can be won, but some motions that carry lead nowhere."
     </p>
+    <p>
+      <b>"Plan ahead."</b>
+      " Press Plan, and a second press on a word adds it to your plan, with no vote. That uses no motion and isn’t help, but you still have to count the votes yourself. "
+      "A plan can’t repeat a word or a defeated step, or run past the goal or your motions. Press a word in it to strike those after it, or the law to strike them all."
+    </p>
+    <p>
+      <b>"Put the plan"</b>
+      " calls its votes in order, each as an ordinary motion. It stops at a defeat, when the goal is out of reach, or when you press Stop."
+    </p>
   </Scroll>
 }

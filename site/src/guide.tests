@@ -12,6 +12,12 @@ test "the guide's example adds up" {
   expect tab.count(css("dialog")) == 0
 }
 
+test "the guide explains planning" {
+  tab = open_tab("/")
+  tab.click("How to play")
+  expect text_of(tab, "dialog p b") == "Plan ahead. Put the plan"
+}
+
 test "pressing a word again calls its vote, and the keyboard goes on from the desk" {
   tab = open_tab("/")
   tab.press_in("CORK", "enter")
