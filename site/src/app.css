@@ -13,6 +13,7 @@ h1 { margin: 0; font-size: clamp(1.4rem, 5vw, 2rem); letter-spacing: 0 }
 h1 i { color: var(--madder); font-weight: 400 }
 .session { margin: 0; color: var(--faded); font-size: 1.1rem; font-style: italic }
 nav { display: flex }
+.notice { margin: 0 0 8px; border-radius: var(--radius); background: var(--madder); color: var(--paper); text-align: center }
 
 @media (max-width: 940px) {
   .page { --gutter: 8px; max-width: 680px; padding-block: 6px 0 }

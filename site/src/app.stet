@@ -11,7 +11,9 @@ const config = site.Config { base: "./" }
 
 type Paper = order_paper | guide
 
-live number: Number = Number.of(router.query("session")?.to_int() else 1) else 1
+// This is none if the address names a session that doesn't exist.
+live asked_for = Number.of((router.query("session") else "1").to_int() else 0)
+live number: Number = @asked_for else 1
 var open_paper: Paper? = none
 
 view Page() {
@@ -36,6 +38,9 @@ view Page() {
         </button>
       </nav>
     </header>
+    if @asked_for is none {
+      <p class="notice" role="alert">"There’s no such session, so here is No. 1."</p>
+    }
     <Chamber number={@number} key={@number}/>
     if @open_paper == :order_paper {
       <OrderPaper current={@number} on.close={@open_paper = none}/>

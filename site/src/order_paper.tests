@@ -106,6 +106,16 @@ test "today's session goes by the date where the player is, and changes at their
   }
 }
 
-test "an address that names no session opens the first" {
-  expect law(open_tab("/?session={each("0", "-3", "horse", "", "100000000")}")) == "WORK"
+test "an address with a bad number opens the first session, and says so until another is opened" {
+  tab = open_tab("/?session={each("0", "-3", "horse", "", "100000000", "2.5", "9".repeat(30))}")
+  expect law(tab) == "WORK" and text_of(tab, ".session") == "No. 1 · The Leisure Bill"
+  expect text_of(tab, ".notice") == "There’s no such session, so here is No. 1."
+  tab.click("Sessions")
+  tab.click(css(".bill:first-child"))
+  expect tab.count(css(".notice")) == 0
+}
+
+test "an address with a good number, or none, says nothing of the kind" {
+  tab = open_tab(each("/", "/?from=friend", "/?session=1", "/?session=99999999"))
+  expect tab.count(css(".notice")) == 0
 }
