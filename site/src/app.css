@@ -20,3 +20,16 @@ nav { display: flex }
   .masthead { justify-content: center }
   .session { font-size: 0.95rem }
 }
+
+/* On a phone, the field and two rows of words have to fit between this and the Speaker. */
+@media (max-width: 500px) {
+  .page { padding-top: 2px }
+  .masthead { justify-content: space-between; gap: 0; min-height: 0 }
+  h1 { flex: 100%; font-size: 1.25rem; line-height: 1.2; text-align: center }
+  .session, nav button, .notice { font-size: 0.85rem }
+  nav { margin-inline-start: auto }
+  nav button { height: 34px; min-height: 0 }
+  nav button:not(.icon) { padding-inline: 6px }
+  nav button:not(.icon) :global(svg) { display: none }
+  .notice { margin: 0 calc(-1 * var(--gutter)); border-radius: 0; line-height: 1.3 }
+}

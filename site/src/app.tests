@@ -1,4 +1,4 @@
-import test_tabs { BrowserTab, css, open_tab, wait }
+import test_tabs { BrowserTab, css, open_blank_tab, open_tab, wait }
 import ./steps { call_vote, put, text_of, work_to_play }
 
 with test_tabs
@@ -46,6 +46,43 @@ test "the Speaker is in sight on a laptop without scrolling" {
   tab.resize(1280, 640)
   speaker = tab.bounding_box(css(".speaker"))
   expect speaker.y + speaker.height <= 640.0
+}
+
+// A touch screen gets taller buttons.
+fn open_on_a_phone(session: Str, has_touch: Bool) -> BrowserTab {
+  tab = open_blank_tab()
+  if has_touch { tab.add_touch_screen() }
+  tab.resize(390, 700)
+  tab.visit("/?session={session}")
+  tab
+}
+
+// Whether all of `target` is on the phone's screen, and clear of each of `covers`.
+fn is_in_sight(tab: BrowserTab, target: Str, covers: Str) -> Bool {
+  (boxes, others) = (tab.bounding_boxes(target), tab.bounding_boxes(css(covers)))
+  not boxes.is_empty() and boxes.all(box => {
+    is_on_screen =
+      box.x >= 0.0 and box.x + box.width <= 390.0 and box.y >= 0.0 and box.y + box.height <= 700.0
+    is_on_screen and not others.any(other => other.overlaps(box))
+  })
+}
+
+// Besides the ticket's own, these have the longest title, the widest words, and a notice as well as
+// the most motions.
+test "a phone opens on nine legible banners and two whole rows of words" {
+  set_time_limit(120s)
+  session = each("9", "20270108", "35140", "horse")
+  tab = open_on_a_phone(session, each(false, true))
+  expect tab.count(css(".flag")) == 9
+    and is_in_sight(tab, css(".flag"), ".masthead, .notice, .papers, .speaker")
+
+  // A line of type is about 1.15 times as tall as its size.
+  expect tab.bounding_boxes(css(".points")).all(box => box.height >= 9.0 * 1.15)
+  rows = css(".offer:nth-of-type(-n+2)")
+  expect is_in_sight(tab, rows, ".tapestry, .speaker")
+  if session == "9" {
+    expect tab.texts(rows).map(text => text.first_bytes(4)) == ["DING", "PING", "KIND", "KINK"]
+  }
 }
 
 test "a word that's reached by Tab isn't behind the Speaker in a small window" {

@@ -14,3 +14,10 @@
 .struck { color: #fff }
 .struck rect { fill: var(--madder) }
 .stroke { stroke: currentColor; stroke-width: 1.5 }
+
+/* A phone 390px wide draws the resting banners at about half size, so the points come out at over
+   9px. They touch their own letter, since there's little room before the next. */
+@media (max-width: 600px) {
+  .initial { translate: 7px; font-size: 21px; text-anchor: end }
+  .points { translate: -12px 1.5px; font-size: 19px; letter-spacing: -1px; text-anchor: start }
+}

@@ -34,6 +34,16 @@
   .speaker { position: sticky; bottom: 0; z-index: 1; order: 1; gap: 8px; padding: 8px 10px; font-size: 0.85rem }
 }
 
+@media (max-width: 500px) {
+  .chamber, .papers { gap: 6px }
+  .tools { gap: 4px }
+  .tools button { min-height: 36px; padding-inline: 4px; font-size: 0.95rem }
+  .speaker { min-height: 88px; padding-block: 4px; font-size: 0.8rem }
+  .speaker p { line-height: 1.2 }
+  .speaker strong { font-size: 1.2em }
+  .speaker .primary { width: 5.25rem; padding: 2px 4px; font-size: 0.95rem; line-height: 1.1; white-space: normal }
+}
+
 @media (max-width: 500px) and (min-height: 620px) {
   .tapestry { position: sticky; top: 0; z-index: 1 }
 }

@@ -68,10 +68,10 @@ p { margin: 0 }
 .defeated .word { text-decoration: line-through }
 
 @media (max-width: 600px) {
-  .desk { gap: 6px; padding: 8px }
-  header { gap: 0 }
+  .desk { gap: 4px; padding: 4px 8px 8px }
+  header { gap: 0; line-height: 1.25 }
   .aim { font-size: 1.05rem }
-  .tile { font-size: 2rem }
-  .loathers { font-size: 0.8rem }
+  .tile { outline-offset: -4px; font-size: 1.75rem; line-height: 1.35 }
+  .loathers { font-size: 0.8rem; line-height: 1.1 }
   .offer { min-height: 40px }
 }
