@@ -1,5 +1,5 @@
 import test_tabs { BrowserTab, css, open_blank_tab, open_tab, wait }
-import ./steps { call_vote, put, text_of, work_to_play }
+import ./steps { add, call_vote, open_and_plan, put, text_of, work_to_play }
 
 with test_tabs
 
@@ -39,6 +39,18 @@ test "nothing is cut off or scrolls sideways, on any screen and at any width" {
     expect cramped_widths(tab, "dialog") == []
     tab.click("Close")
   }
+}
+
+test "nothing is cut off or scrolls sideways with a long plan, or a notice" {
+  set_time_limit(120s)
+  (session, planned) = each(
+    ("horse", "WORM WARM WARD WORD CORD CORK COOK COOP CLOP PLOP"),
+    ("35140", "WHET WHAT WHAM"),
+  )
+  tab = open_tab("/?session={session}")
+  tab.click("Plan")
+  add(tab, planned)
+  expect cramped_widths(tab, ".page") == []
 }
 
 test "the Speaker is in sight on a laptop without scrolling" {
@@ -85,6 +97,15 @@ test "a phone opens on nine legible banners and two whole rows of words" {
   }
 }
 
+test "a finished plan comes into sight on a phone, and so does Stop once it's put" {
+  tab = open_on_a_phone("1", true)
+  tab.click("Plan")
+  add(tab, work_to_play)
+  expect is_in_sight(tab, css(".slate button"), ".tapestry, .speaker")
+  tab.click("Put the plan")
+  expect is_in_sight(tab, "Stop", ".tapestry") and is_in_sight(tab, css(".flag"), ".speaker")
+}
+
 test "a word that's reached by Tab isn't behind the Speaker in a small window" {
   tab = open_tab("/?session=5")
   tab.resize(800, 600)
@@ -123,6 +144,14 @@ test "whichever button has the focus is in sight" {
   tab.resize(width, height)
   expect hidden_stops(tab, height) == []
   put(tab, "DATE DOTE DOVE LOVE")
+  expect hidden_stops(tab, height) == []
+}
+
+test "whichever button has the focus is in sight while planning" {
+  set_time_limit(120s)
+  (width, height) = each((320, 640), (844, 390))
+  tab = open_and_plan(5, "GATE DATE")
+  tab.resize(width, height)
   expect hidden_stops(tab, height) == []
 }
 

@@ -61,7 +61,9 @@ pub helper game(number: docket.Number) {
     current = copy @session
     @saved.change(it => it.add_to_plan(current, step))
     clear_business()
-    Window.focus("desk")
+
+    // On a phone, this brings a finished plan and its button back into sight.
+    Window.focus(if @plan.is_full() or @plan.reaches_goal() { "slate" } else { "desk" })
   }
 
   pub fn strike_after(word: Word) {

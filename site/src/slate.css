@@ -5,6 +5,7 @@
   border: 1px dashed var(--woad);
   border-radius: var(--radius);
   background: var(--chalk);
+  outline: none;
 }
 
 header { display: flex; flex-wrap: wrap; align-items: center; gap: 0 8px }
@@ -23,5 +24,7 @@ li button { min-height: 34px; padding: 0 7px; font-size: 0.9rem }
 .step { border: 1px dashed var(--woad); background: none; color: var(--woad); font-style: italic; font-weight: 400 }
 
 @media (max-width: 600px) {
-  .slate { padding-inline: 8px }
+  .slate { gap: 4px; padding: 6px 8px }
+  .put { min-height: 36px; padding-inline: 6px; font-size: 0.9rem }
+  p { font-size: 0.85rem; line-height: 1.25 }
 }

@@ -6,7 +6,7 @@ pub view Slate(plan: Plan, is_planning: Bool, is_locked: Bool, on.strike: Word, 
   live law = plan.sitting.law()
   live goal = plan.sitting.session.goal
 
-  <section class="slate" aria-label="The plan">
+  <section id="slate" class="slate" aria-label="The plan" tabindex="-1">
     <header>
       <h2>"The plan"</h2>
       <p class="length">
