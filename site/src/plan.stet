@@ -32,8 +32,17 @@ pub spec fn Plan.is_cut_from(self, wanted: [Text]) -> Bool {
 pub fn Plan.new(sitting: Sitting, wanted: [Text]) -> Plan {
   claim identical(result.sitting, sitting) and result.is_cut_from(wanted)
 
+  // A plan that fits loses nothing.
+  claim every whole: Plan {
+    if identical(whole.sitting, sitting) and whole.chain[..] == wanted {
+      result.chain == whole.chain
+    }
+  }
+
   var plan = Plan { sitting, chain: [] }
-  for text in wanted {
+  for count, text in wanted {
+    invariant identical(plan.sitting, sitting) and plan.chain[..] == wanted[..count]
+
     word = Word.of(text) else break
     if not plan.add(word) { break }
   }
@@ -115,7 +124,34 @@ pub fn Plan.after_taking_back(self, earlier: Sitting) -> Plan {
 
 // Whether a plan that's being put goes on, now that `motion` has been counted.
 pub fn Plan.goes_on_after(self, motion: Motion) -> Bool {
+  claim if @sitting.motions.last() == motion {
+    result
+      == (@sitting.session.house.carries(motion.law, motion.word)
+        and @sitting.was_winnable_at(@sitting.motions.size)
+        and not @chain.is_empty())
+  }
+
   @sitting.law() == motion.word and @sitting.best_word() is not none and not @chain.is_empty()
+}
+
+// When a plan's first vote carries, all the rest of it is left, so its votes are called in order.
+pub proof fn carrying_leaves_the_rest(plan: Plan, later: Sitting) {
+  require plan.chain.size > 0 and later.law() == plan.chain[0]
+  require identical(later.session, plan.sitting.session)
+  require later.motions
+    == plan.sitting.motions + [Motion { law: plan.sitting.law(), word: plan.chain[0] }]
+  claim if plan.after_motion(later) returns rest { rest.chain == plan.chain[1..] }
+
+  prove every motion: Motion {
+    if later.has_defeated(motion) { plan.sitting.has_defeated(motion) }
+  }
+
+  rest = plan.after_motion(later)
+  prove rest.is_cut_from(plan.chain[1..])
+  next = plan.chain.get(rest.chain.size + 1) else return
+  prove rest.last_word() == plan.chain[rest.chain.size]
+  prove not rest.chain.has(next)
+  prove rest.can_add(next)
 }
 
 // The rule for adding a word never consults the banners. If two houses have the same minutes, it

@@ -58,6 +58,13 @@ pub fn Progress.sitting(self, session: Session) -> Sitting {
 pub fn Progress.plan(self, session: Session) -> Plan {
   claim identical(result.sitting, @sitting(session)) and result.is_cut_from(@planned)
 
+  // Whatever plan was saved, that's the one that comes back.
+  claim every saved: Plan {
+    if identical(saved.sitting, result.sitting) and saved.chain[..] == @planned {
+      result.chain == saved.chain
+    }
+  }
+
   Plan(@sitting(session), @planned)
 }
 
@@ -91,6 +98,9 @@ pub fn Progress.propose(edit self, session: Session, motion: Motion) {
 
   claim if is_in_order { @most_seals == max(old @most_seals, @seals(session).size) }
   claim @was_helped == old @was_helped
+  claim if is_in_order {
+    @planned == (old self).plan(session).after_motion(@sitting(session)).chain
+  }
 
   plan = @plan(session)
   var sitting = @sitting(session)
@@ -103,6 +113,7 @@ pub fn Progress.take_back(edit self, session: Session) {
   spec before = (old self).sitting(session).motions
   claim @sitting(session).motions == before[..max(0, before.size - 1)]
   claim @was_helped and @most_seals == old @most_seals
+  claim @planned == (old self).plan(session).after_taking_back(@sitting(session)).chain
 
   plan = @plan(session)
   var sitting = @sitting(session)
@@ -123,12 +134,25 @@ pub fn Progress.add_to_plan(edit self, session: Session, step: Motion) {
   // Planning never changes the game, and isn't help.
   claim identical(self, Progress { ..old self, planned: @planned })
 
+  spec before = (old self).plan(session)
+  claim if before.last_word() == step.law and before.can_add(step.word) {
+    @planned == before.chain + [step.word]
+  } else {
+    @planned == old @planned
+  }
+
   var plan = @plan(session)
   if plan.last_word() == step.law and plan.add(step.word) { @planned = plan.chain }
 }
 
 pub fn Progress.strike_after(edit self, session: Session, word: Word) {
   claim identical(self, Progress { ..old self, planned: @planned })
+
+  spec before = (old self).plan(session)
+  claim if word == before.sitting.law() { @planned.is_empty() }
+  claim every i, kept in before.chain {
+    if kept == word { @planned == before.chain[..i + 1] }
+  }
 
   var plan = @plan(session)
   plan.strike_after(word)

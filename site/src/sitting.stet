@@ -78,6 +78,8 @@ pub fn Sitting.outcome(self) -> Outcome {
 
 // Whether the minutes show `motion` as defeated.
 pub fn Sitting.has_defeated(self, motion: Motion) -> Bool {
+  claim result == any i, put in @motions { put == motion and @law_at(i + 1) == motion.law }
+
   @motions.has(motion) and not @session.house.carries(motion.law, motion.word)
 }
 
@@ -139,7 +141,7 @@ spec fn Sitting.law_at(self, count: Int) -> Word {
 }
 
 // Whether, after the first `count` motions, some chain reached the goal with those that were left.
-spec fn Sitting.was_winnable_at(self, count: Int) -> Bool {
+pub spec fn Sitting.was_winnable_at(self, count: Int) -> Bool {
   any chain: List<Word> {
     is_winning_chain(@session.house, chain, @law_at(count), @session.goal)
       and count + chain.size - 1 <= @session.allotted
