@@ -106,6 +106,7 @@ pub fn Progress.propose(edit self, session: Session, motion: Motion) {
   var sitting = @sitting(session)
   if sitting.law() == motion.law and sitting.propose(motion.word) {
     @keep(plan.after_motion(sitting))
+    prove @records(sitting) and @sitting(session).motions == sitting.motions
   }
 }
 
