@@ -84,7 +84,7 @@ which carry and defeat the same motions as before.
   planning off. An older save has an empty plan, and a saved one that doesn't fit is cut. The address
   doesn't carry it.
 
-The ticket for planning left these open, and this is what was decided.
+These details were left open, and this is what was decided.
 
 - Leaving is reloading, opening another session, or putting the page out of sight, as by turning to
   another tab. A change to the same session in another tab stops the votes too. Opening a dialog
@@ -125,9 +125,19 @@ Unless a line says that something ends or can't panic, its proof is about calls 
 - **Taking back** strikes just the latest motion, refunds it, restores its law and counts as help.
 - **Seals.** Enacted is for any win, Swift for one in the fewest motions, and Unaided for one with no
   help on record. No motion, taking back or fresh start lowers the best count.
+- **Plans.** Every plan, even one from a forged save, is a chain of built-in words from the law, each
+  one letter from the last, with none twice, and no longer than the motions left. It has no defeated
+  step, and nothing after the goal. A word is added exactly when it keeps all of that true, and the
+  answer is the same in any house that has the same law, goal, allowance and minutes, so it gives no
+  vote away. Adding and striking change nothing in a save but its plan. A motion, taking back and a
+  fresh start change the plan as the rules above say.
+- **Putting a plan.** When its first vote carries, all the rest of it is left. The rule for going on
+  says yes exactly when the vote carried, the goal is in reach and words remain. Calling the votes is
+  only tested.
 - **Saves.** A save reads back from JSON, and replays to the very motions that were saved. Even a
   forged one replays to a game that keeps the rules, though its best count and its record of help are
-  taken on trust. No two sessions share a storage key.
+  taken on trust. A saved plan comes back whole if it fits, and is otherwise cut just before its first
+  word that can't be added. No two sessions share a storage key.
 
 ## What's only tested
 
@@ -140,7 +150,11 @@ Unless a line says that something ends or can't panic, its proof is about calls 
 - That following the hints from the start gives the session's own chain, and so its different
   majorities. After a detour, a hint may repeat one.
 - That today's session goes by the player's own date, in three time zones.
-- That each move is saved by the press that makes it.
+- That each move, and each change to the plan, is saved by the press that makes it.
+- That "Put the plan" leaves the same game as calling its votes by hand, and that Stop or leaving
+  ends it. A page that the browser puts away and later restores is tested only by sending its event.
+- That nothing on the page tells a good planned step from a bad one.
+- That a phone's first screen has the banners and two rows of words, with and without a touch screen.
 - That the focused button is in sight, and that nothing covers the Speaker, at a few sizes of window.
 - That nothing is cut off or scrolls sideways, at fourteen widths from 320 pixels up.
 - All that the page shows and does: that each button reaches the right rule, that a hint is recorded
@@ -154,14 +168,15 @@ It's all in site/src.
 
 | Files | What they have |
 |-|-|
-| words, house, decorum, session, sitting | The rules |
+| words, house, decorum, session, sitting, plan | The rules |
 | ladder, election, docket | The search for chains, the making of houses, and the list of sessions |
 | progress, scene, game | What's saved, and the state of play |
 | speaker, wording, herald | What's said and heard |
 | field, formation, cast, horse, banner, scenery | The tapestry |
-| app, chamber, desk, minutes, reckoning, seals, order_paper, guide, scroll | The rest of the page |
+| app, chamber, desk, slate, minutes, reckoning, seals, order_paper, guide, scroll | The rest of the page |
 
 The page uses Stet's look, icons, dialog and data table. It leaves out the combobox, because the
 words have to be seen side by side, and toasts and tooltips, because the Speaker's words should stay
 in sight on a touch screen too. It leaves out shortcuts, since Tab and Enter play the whole game,
-and extra/undo, since the list of motions is already the history.
+and extra/undo, since the list of motions is already the history. The notice of a bad address isn't a
+toast either, since it should stay for as long as the address does, and cover nothing.
