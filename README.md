@@ -48,7 +48,8 @@ It's written in Stet, whose pages are experimental, and it has been tried only i
   99,012, as on the order paper.
 - The table of scores shows all four columns, with no sideways scroll, at any width from 320 pixels.
 - At 390 by 700, a fresh session shows all nine banners, with their points in type of at least 9
-  pixels, and two whole rows of words, without scrolling.
+  pixels, and two whole rows of words, without scrolling. After a press on Plan, all nine banners and
+  at least one whole row of words are in sight, without the player having to scroll.
 - An address whose session isn't a number from 1 to 99,999,999 opens No. 1, and says that there's no
   such session. That includes an empty one, but not an address with no session in it.
 - A number always gives the same session, since that's all that an address or a save has. Changing
@@ -78,8 +79,7 @@ which carry and defeat the same motions as before.
 - A carried word that's in the plan leaves it, with all before it, and any other empties the plan.
   Taking back a carried motion puts its word at the front, unless the plan is empty. After any motion
   or taking back, the plan is cut just before its first word that couldn't be added now.
-- Start again empties the plan. Hint advises on the law, so it switches planning off, and leaves the
-  plan alone.
+- Start again empties the plan.
 - Each session's plan is saved by the press that changes it, and is there after a reload, with
   planning off. An older save has an empty plan, and a saved one that doesn't fit is cut. The address
   doesn't carry it.
@@ -93,6 +93,28 @@ These details were left open, and this is what was decided.
 - Take back and Start again leave planning on. The straw poll switches it off, since the riders take
   sides for that.
 - A word that can't be added is still shown, but can't be pressed.
+
+### Hints
+
+- A hint never changes the law, the minutes, the motions left or the plan. It costs the Unaided seal.
+- With planning off, Hint advises on the law, whatever the plan is.
+- While planning, it advises on the plan's last word. It leaves planning on, and weighs the word that
+  begins a shortest winning chain from there, in place of any that was being weighed. It never adds
+  the word, and it can't be pressed once the plan ends at the goal.
+- The same position always gets the same word. With an empty plan, that's the one that Hint gives
+  with planning off.
+- A player who builds a fresh session's plan from hints alone, and puts it, wins in the fewest
+  motions.
+
+These details were left open, and this is what was decided.
+
+- Only a chain that the plan could take counts, so a hinted word can always be added. It has to fit
+  in the motions that the plan leaves, and not go back through the law or a planned word.
+- If there's no such chain, Hint can still be pressed, since a disabled button would give votes away
+  for nothing. The Speaker then says that there's no way on, and that costs the seal too.
+- Hint can't be pressed when no word can be added, as when the plan takes every motion. With an empty
+  plan, it can be pressed just when it could with planning off.
+- A hint doesn't check the steps that are already planned, so one of those may still be defeated.
 
 ## What's proved
 
