@@ -126,3 +126,25 @@ pub fn Model.best_words(self) -> List<Text> {
   law = @law()
   neighbors(law).filter(word => @ayes(law, word) >= 5 and @can_win(word, @distance(law) - 1))
 }
+
+// Whether up to `motions` more words can be planned that all carry, and that end at the goal.
+fn Model.can_finish_plan(self, motions: Int) -> Bool {
+  @plan.last() == @goal or (motions > 0 and not @words_to_finish_in(motions).is_empty())
+}
+
+fn Model.words_to_finish_in(self, motions: Int) -> List<Text> {
+  last = @plan.last() else @law()
+  @plannable().filter(word => {
+    @ayes(last, word) >= 5 and Model { ..self, plan: @plan + [word] }.can_finish_plan(motions - 1)
+  })
+}
+
+// The words that Hint may weigh while planning.
+pub fn Model.best_words_to_plan(self) -> List<Text> {
+  for motions in 1..=@motions_left() - @plan.size {
+    found = @words_to_finish_in(motions)
+    if not found.is_empty() { return found }
+  }
+
+  []
+}

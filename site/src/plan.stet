@@ -1,4 +1,5 @@
 // A plan is a chain of words that the player means to put to the house.
+import ./ladder
 import ./sitting { Motion, Sitting }
 import ./words { Word }
 
@@ -56,6 +57,9 @@ pub fn Plan.last_word(self) -> Word { @chain.last() else @sitting.law() }
 pub fn Plan.is_full(self) -> Bool { @chain.size >= @sitting.motions_left() }
 pub fn Plan.reaches_goal(self) -> Bool { @last_word() == @sitting.session.goal }
 
+// The law counts, since it's at the plan's head.
+fn Plan.has(self, word: Word) -> Bool { word == @sitting.law() or @chain.has(word) }
+
 pub fn Plan.can_add(self, word: Word) -> Bool {
   spec last = word_before(@sitting, @chain, @chain.size)
   claim result
@@ -65,7 +69,7 @@ pub fn Plan.can_add(self, word: Word) -> Bool {
       and last != @sitting.session.goal
       and @sitting.motions.size + @chain.size < @sitting.session.allotted)
 
-  if @reaches_goal() or @is_full() or word == @sitting.law() or @chain.has(word) { return false }
+  if @reaches_goal() or @is_full() or @has(word) { return false }
   step = Motion { law: @last_word(), word }
   words.is_amendment(step.law, word) and not @sitting.has_defeated(step)
 }
@@ -79,6 +83,17 @@ pub fn Plan.add(edit self, word: Word) -> Bool {
   if not @can_add(word) { return false }
   @chain.push(word)
   true
+}
+
+// Returns the next word of a shortest winning chain that the plan could go on with, if there is
+// one. It doesn't ask whether the steps that are already planned would carry.
+pub fn Plan.best_word(self) -> Word? {
+  if @chain.is_empty() { return @sitting.best_word() }
+  house = @sitting.session.house
+  reach = ladder.explore(@last_word(), (from, to) => house.carries(from, to) and not @has(to))
+  rest = try reach.chain_to(@sitting.session.goal)
+  if rest.size - 1 > @sitting.motions_left() - @chain.size { return none }
+  rest.get(1)
 }
 
 // Does nothing unless `word` is the law or is in the plan.

@@ -1,4 +1,6 @@
+import ./docket
 import ./fixtures { lead_to_gold }
+import ./model { Model }
 
 fn listed(text: Str) -> List<Word> { text.words().list().map(word => Word(word)) }
 
@@ -43,4 +45,63 @@ test "striking keeps the word that was pressed, and those before it" {
   var plan = planned("LOAD ROAD GOAD")
   plan.strike_after(word)
   expect plan.chain == listed(kept)
+}
+
+fn advice(number: docket.Number, wanted: Str) -> Word? {
+  plan = Plan(Sitting(docket.session_for(number)), listed(wanted))
+  expect plan.chain == listed(wanted)
+  plan.best_word()
+}
+
+test "advice goes on from the plan's last word, even if an earlier step would be defeated" {
+  expect advice(1, "CORK COOK") == "COOP"
+  expect not docket.session_for(1).house.carries("WORK", "PORK") and advice(1, "PORK") == "FORK"
+}
+
+test "there's no advice at the goal, or in a dead end" {
+  expect advice(2, "LOAD GOAD GOLD") is none and advice(5, "HAVE") is none
+}
+
+test "advice counts the motions that the plan leaves" {
+  expect planned("LOAD", proposals: "HEAD HEAD").best_word() == "GOAD"
+  expect planned("LOAD", proposals: "HEAD HEAD HEAD").best_word() is none
+}
+
+// The shortest ways go back to CORD from LORD, to LEAD from DEAD, and by VOTE to DOTE from TOTE.
+test "advice never leads back through the law or a planned word" {
+  expect advice(4, "CORD LORD") == "LARD"
+  expect advice(2, "DEAD") is none
+  expect advice(5, "DATE DOTE TOTE") is none
+}
+
+test "advice alone plans the session's own chain" {
+  session = docket.session_for(each(1..=20))
+  var plan = Plan(Sitting(session), [])
+  while plan.best_word() is some(word) { expect plan.add(word) }
+  expect plan.chain == session.chain[1..]
+}
+
+// Tries `plan`, and every plan that's up to `depth` words longer.
+fn expect_the_same_advice(plan: Plan, plain: Model, depth: Int) {
+  best = plain.best_words_to_plan()
+  expect if plan.best_word() is some(word) { best.has(word) } else { best.is_empty() }
+  if depth == 0 { return }
+  for word in plain.plannable() {
+    longer = Model { ..plain, plan: plain.plan + [word] }
+    expect_the_same_advice(Plan(plan.sitting, longer.plan), longer, depth - 1)
+  }
+}
+
+test "advice agrees with a plain model, for every short plan" {
+  set_time_limit(120s)
+  (number, proposals) = each((2, ""), (2, "DEAD LOAD"), (3, ""), (4, "CORD"))
+  bill = docket.Bill.all[number - 1]
+  var sitting = Sitting(docket.session_for(number))
+  var plain = Model { start: bill.start, goal: bill.goal, banners: bill.banners }
+  for word in listed(proposals) {
+    expect sitting.propose(word)
+    plain.put(word)
+  }
+
+  expect_the_same_advice(Plan(sitting, []), plain, 2)
 }
