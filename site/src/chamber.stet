@@ -79,7 +79,7 @@ view Papers(play: game) {
       >
         "Plan"
       </button>
-      <button disabled={play.hint is none or play.is_busy} on.click={play.give_hint()}>
+      <button disabled={not play.can_take_hint or play.is_busy} on.click={play.give_hint()}>
         "Hint"
       </button>
       <button disabled={not play.has_begun or play.is_busy} on.click={play.take_back()}>

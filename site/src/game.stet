@@ -41,6 +41,13 @@ pub helper game(number: docket.Number) {
 
   pub live is_busy = @scene is :dividing(_) or @is_putting
 
+  // Whether a plan can still win is for a hint to tell, so the button mustn't give that away.
+  pub live can_take_hint = if @is_planning and not @plan.chain.is_empty() {
+    @plan.can_grow()
+  } else {
+    @hint is not none
+  }
+
   // Choosing a word a second time calls its vote or plans it, which saves a trip across the page.
   pub fn choose(word: Word) {
     is_chosen = @scene.draft()?.word == word
@@ -135,9 +142,15 @@ pub helper game(number: docket.Number) {
   }
 
   pub fn give_hint() {
-    draft(@hint else return)
-    @wants_to_plan = false
-    @saved.change(it => it.was_helped = true)
+    if not @is_planning {
+      draft(@hint else return)
+    } else if @plan.best_word() is some(word) {
+      weigh(word)
+    } else {
+      @business = :stumped
+    }
+
+    @saved.change(it => it.take_hint())
   }
 
   pub fn take_back() {

@@ -2,8 +2,8 @@ import random
 import test_tabs { BrowserTab, css, open_tab, wait }
 import ./model { Model, neighbors, second_session }
 import ./steps {
-  add, allowance, banners, call_vote, detail, law, plan, put, put_plan, strike_after, text_of,
-  work_to_play,
+  add, allowance, banners, call_vote, chosen, detail, law, plan, put, put_plan, strike_after,
+  text_of, work_to_play,
 }
 
 with test_tabs
@@ -152,6 +152,7 @@ type Move =
   | reload
   | plan_any
   | plan_carried
+  | plan_by_hint
   | strike
   | put_plan
 
@@ -207,6 +208,11 @@ fn make(move: Move, tab: BrowserTab, edit plain: Model, edit rng: random.Rng) {
 
       tab.click("Plan")
     }
+    :plan_by_hint if not plain.is_over() => {
+      tab.click("Plan")
+      plan_by_hint(tab, edit plain)
+      tab.click("Plan")
+    }
     :strike if not plain.plan.is_empty() => {
       plain.plan.truncate(rng.below(plain.plan.size + 1))
       strike_after(tab, plain.plan.last() else plain.law())
@@ -217,6 +223,19 @@ fn make(move: Move, tab: BrowserTab, edit plain: Model, edit rng: random.Rng) {
     }
     else => {}
   }
+}
+
+fn plan_by_hint(tab: BrowserTab, edit plain: Model) {
+  useful = if plain.plan.is_empty() { plain.best_words() } else { plain.plannable() }
+  expect tab.is_disabled("Hint") == useful.is_empty()
+  if useful.is_empty() { return }
+  tab.click("Hint")
+  plain.was_helped = true
+  (word, best) = (chosen(tab), plain.best_words_to_plan())
+  expect if best.is_empty() { word == "" } else { best.has(word) }
+  if best.is_empty() { return }
+  tab.click(word)
+  plain.plan.push(word)
 }
 
 fn expect_to_agree(tab: BrowserTab, plain: Model) {
@@ -325,4 +344,15 @@ test "the page agrees with a plain model through random planning" {
   var rng = random.new(3)
   choices: List<Move> = List.filled(6, Move.plan_carried) + [:put_plan, :take_back] + Move.all
   _ = play_beside_model(List.filled_by(80, _ => choices[rng.below(choices.size)]))
+}
+
+test "the page agrees with a plain model when hints are planned in a game that's under way" {
+  set_time_limit(180s)
+  plain = play_beside_model(
+    [:losing_word, :plan_by_hint, :best_word, :plan_by_hint, :plan_any, :plan_by_hint, :start_again]
+      + List.filled(4, Move.plan_by_hint)
+      + [:put_plan],
+    sequel: each(:patience, :reload_at_once),
+  )
+  expect plain.seals() == ["Enacted", "Swift"]
 }

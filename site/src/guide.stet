@@ -41,6 +41,11 @@ pub view Guide(on.close) {
       "A plan can’t repeat a word or a defeated step, or run past the goal or your motions. Press a word in it to strike those after it, or the law to strike them all."
     </p>
     <p>
+      <b>"Hint"</b>
+      " chooses the next word of a shortest win, and costs the Unaided seal. While you’re planning, it goes on from the plan’s last word, and weighs a word for you to add, or says that there’s no way on. "
+      "It doesn’t check the steps that you’ve already planned."
+    </p>
+    <p>
       <b>"Put the plan"</b>
       " calls its votes in order, each as an ordinary motion. It stops at a defeat, when the goal is out of reach, or when you press Stop."
     </p>

@@ -15,7 +15,8 @@ test "the guide's example adds up" {
 test "the guide explains planning" {
   tab = open_tab("/")
   tab.click("How to play")
-  expect text_of(tab, "dialog p b") == "Plan ahead. Put the plan"
+  expect text_of(tab, "dialog p b") == "Plan ahead. Hint Put the plan"
+  expect text_of(tab, "dialog p").contains("planning, it goes on from the plan’s last word")
 }
 
 test "pressing a word again calls its vote, and the keyboard goes on from the desk" {

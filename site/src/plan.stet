@@ -74,6 +74,8 @@ pub fn Plan.can_add(self, word: Word) -> Bool {
   words.is_amendment(step.law, word) and not @sitting.has_defeated(step)
 }
 
+pub fn Plan.can_grow(self) -> Bool { words.amendments(@last_word()).any(word => @can_add(word)) }
+
 // Returns false if the word can't be added.
 pub fn Plan.add(edit self, word: Word) -> Bool {
   claim result == (old self).can_add(word)

@@ -123,6 +123,8 @@ pub fn Progress.take_back(edit self, session: Session) {
   @keep(plan.after_taking_back(sitting))
 }
 
+pub fn Progress.take_hint(edit self) { @was_helped = true }
+
 pub fn Progress.start_again(edit self) {
   claim @proposals.is_empty() and not @was_helped and @most_seals == old @most_seals
   claim @planned.is_empty()

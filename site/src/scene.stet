@@ -9,12 +9,13 @@ pub type Scene =
   | polled(Motion)  // The direct jump has been tried, in a straw poll that binds nobody.
   | planning
   | weighed(Motion)  // The player has chosen a step for the plan, and hasn't added it yet.
+  | stumped  // A hint has found no way on from the plan's last word.
 
 // The motion that's been chosen, but not yet counted.
 pub fn Scene.draft(self) -> Motion? {
   match self {
     :drafted(motion) | :dividing(motion) | :weighed(motion) => motion
-    :assembled | :divided(_) | :polled(_) | :planning => none
+    :assembled | :divided(_) | :polled(_) | :planning | :stumped => none
   }
 }
 
@@ -22,7 +23,7 @@ pub fn Scene.draft(self) -> Motion? {
 pub fn Scene.division(self) -> Motion? {
   match self {
     :dividing(motion) | :divided(motion) | :polled(motion) => motion
-    :assembled | :drafted(_) | :planning | :weighed(_) => none
+    :assembled | :drafted(_) | :planning | :weighed(_) | :stumped => none
   }
 }
 

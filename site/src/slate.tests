@@ -129,8 +129,9 @@ test "the riders leave their sides when planning begins" {
   expect tab.count(css(".parted, .gain, .no-gain")) == 0 and text_of(tab, ".side") == "NOES AYES"
 }
 
-test "a hint advises on the law and leaves the plan, which outlasts a reload" {
+test "with planning off, a hint advises on the law and leaves the plan, which outlasts a reload" {
   tab = open_and_plan(5, "HALE")
+  tab.click("Plan")
   tab.click("Hint")
   expect not is_planning(tab) and headline(tab) == "Shall HATE become DATE?" and plan(tab) == "HALE"
   tab.click("Plan")

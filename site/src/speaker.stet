@@ -38,6 +38,14 @@ pub fn ruling(plan: Plan, scene: Scene, is_putting: Bool) -> Ruling {
       headline: "Plan {step.word} after {step.law}?",
       detail: how_to_count(step),
     }
+    :stumped => Ruling {
+      headline: "This plan can’t win by going on from {plan.last_word()}.",
+      detail: if sitting.best_word() is none {
+        outlook(sitting)
+      } else {
+        "Press an earlier word in the plan to strike those after it, and try another way."
+      },
+    }
   }
 }
 
@@ -93,6 +101,6 @@ pub fn inscription(sitting: Sitting, scene: Scene) -> Text {
     :divided(motion) if motion.word == sitting.law() => "HERE {motion.word} IS MADE LAW"
     :divided(motion) => "HERE {motion.word} IS THROWN OUT"
     :polled(motion) => "HERE NOBODY WANTS {motion.word}"
-    :planning | :weighed(_) => "HERE A SCHEME IS HATCHED"
+    :planning | :weighed(_) | :stumped => "HERE A SCHEME IS HATCHED"
   }
 }

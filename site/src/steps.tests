@@ -52,6 +52,7 @@ pub fn text_of(tab: BrowserTab, selector: Str) -> Text { tab.texts(css(selector)
 pub fn law(tab: BrowserTab) -> Text { tab.texts(css(".tile")).join("") }
 pub fn plan(tab: BrowserTab) -> Text { text_of(tab, ".slate .step") }
 pub fn is_planning(tab: BrowserTab) -> Bool { tab.attribute("Plan", "aria-pressed") == "true" }
+pub fn chosen(tab: BrowserTab) -> Text { text_of(tab, ".offer[aria-pressed=true] .word") }
 pub fn minutes(tab: BrowserTab) -> Text { text_of(tab, ".entry b, .entry .result") }
 pub fn offers(tab: BrowserTab) -> Text { text_of(tab, ".offer:enabled .word") }
 pub fn headline(tab: BrowserTab) -> Text { text_of(tab, ".speaker strong") }
