@@ -93,6 +93,9 @@ These details were left open, and this is what was decided.
 - Take back and Start again leave planning on. The straw poll switches it off, since the riders take
   sides for that.
 - A word that can't be added is still shown, but can't be pressed.
+- On a phone, pressing Plan scrolls just far enough to show a row of words, and so does adding a word
+  that doesn't finish the plan. While planning, Plan, Hint and the two buttons beside them stay under
+  the field, and the plan passes behind them.
 
 ### Hints
 

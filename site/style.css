@@ -34,6 +34,7 @@ html, body { background: #f8f1de; color: var(--ink) }
 
 @media (max-width: 500px) and (min-height: 620px) {
   html { scroll-padding-top: 74vw }
+  html:has(.tools.pinned) { scroll-padding-top: calc(74vw + 40px) }
 }
 
 @media (prefers-reduced-motion: reduce) {

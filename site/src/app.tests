@@ -97,11 +97,84 @@ test "a phone opens on nine legible banners and two whole rows of words" {
   }
 }
 
+// A click would scroll to its target, so this first checks that there's no need to.
+fn press_in_place(tab: BrowserTab, target: Str) {
+  expect is_in_sight(tab, target, ".tapestry")
+  tab.click(target)
+  wait(1s)
+}
+
+fn expect_room_to_plan(tab: BrowserTab) {
+  expect tab.count(css(".flag")) == 9
+    and is_in_sight(tab, css(".flag"), ".masthead, .notice, .tools, .speaker")
+  expect is_in_sight(tab, css(".offer:first-of-type"), ".tapestry, .tools, .speaker")
+  expect is_in_sight(tab, css(".tools button"), ".tapestry, .speaker")
+}
+
+// Session 6 has about the most words that are one letter from its goal, and so the tallest slate.
+test "pressing Plan on a phone leaves nine banners and a whole row of words in sight" {
+  set_time_limit(120s)
+  session = each("9", "6", "35140", "horse")
+  tab = open_on_a_phone(session, each(false, true))
+  press_in_place(tab, "Plan")
+  expect_room_to_plan(tab)
+  expect tab.is_focused("Plan")
+  if session == "9" {
+    expect text_of(tab, ".offer:first-of-type .word") == "DING KIND"
+  }
+}
+
+test "a row of words is in sight when a long plan is taken up again, after a vote" {
+  set_time_limit(120s)
+  tab = open_on_a_phone("1", true)
+  planned = each(`"CORK","COOK"`, `"WORM","WARM","WARD","WORD","CORD","CORK","COOK","COOP","CLOP"`)
+  tab.store(:local, "session-1", `{"proposals":["PORK"],"planned":[` + planned + "]}")
+  tab.reload()
+  press_in_place(tab, "Plan")
+  expect_room_to_plan(tab)
+}
+
+test "a double press on Plan doesn't strike a plan that scrolls under the finger" {
+  tab = open_on_a_phone("1", true)
+  tab.store(:local, "session-1", `{"planned":["CORK","COOK"]}`)
+  tab.double_click("Plan")
+  expect text_of(tab, ".slate .step") == "CORK COOK"
+}
+
+test "a phone's player can build a plan from hints without scrolling" {
+  tab = open_on_a_phone("5", true)
+  press_in_place(tab, "Plan")
+  for _ in 0..4 {
+    expect_room_to_plan(tab)
+    press_in_place(tab, "Hint")
+    press_in_place(tab, "Add to the plan")
+  }
+
+  expect text_of(tab, ".slate .step") == "DATE DOTE DOVE LOVE"
+  expect is_in_sight(tab, css(".slate button"), ".tapestry, .tools, .speaker")
+}
+
+test "after a word from far down the list is added, its letters and first row are in sight" {
+  tab = open_on_a_phone("5", true)
+  press_in_place(tab, "Plan")
+  add(tab, "RATE")
+  expect_room_to_plan(tab)
+  expect is_in_sight(tab, css(".tile"), ".tapestry, .tools, .speaker")
+}
+
+test "the plan comes into sight on a phone when a hint finds no way on" {
+  tab = open_on_a_phone("5", true)
+  press_in_place(tab, "Plan")
+  add(tab, "HAVE")
+  press_in_place(tab, "Hint")
+  expect is_in_sight(tab, css(".slate button"), ".tapestry, .tools, .speaker")
+}
+
 test "a finished plan comes into sight on a phone, and so does Stop once it's put" {
   tab = open_on_a_phone("1", true)
   tab.click("Plan")
   add(tab, work_to_play)
-  expect is_in_sight(tab, css(".slate button"), ".tapestry, .speaker")
+  expect is_in_sight(tab, css(".slate button"), ".tapestry, .tools, .speaker")
   tab.click("Put the plan")
   expect is_in_sight(tab, "Stop", ".tapestry") and is_in_sight(tab, css(".flag"), ".speaker")
 }
@@ -124,7 +197,8 @@ fn hidden_stops(tab: BrowserTab, height: Int) -> List<Text> {
     tab.press(key)
     box = tab.bounding_box(css("main button:focus"))
     is_covered = tab.count(css(".papers :focus")) > 0
-      and tab.bounding_boxes(css(".tapestry, .speaker")).any(cover => cover.overlaps(box))
+      and tab.bounding_boxes(css(".tapestry, .speaker, .tools:not(:focus-within)"))
+        .any(cover => cover.overlaps(box))
 
     // The browser scrolls by whole pixels.
     if box.y < -1.0 or box.y + box.height > F64(height + 1) or is_covered {
@@ -149,7 +223,7 @@ test "whichever button has the focus is in sight" {
 
 test "whichever button has the focus is in sight while planning" {
   set_time_limit(120s)
-  (width, height) = each((320, 640), (844, 390))
+  (width, height) = each((320, 640), (500, 620), (844, 390))
   tab = open_and_plan(5, "GATE DATE")
   tab.resize(width, height)
   expect hidden_stops(tab, height) == []

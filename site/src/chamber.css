@@ -5,7 +5,7 @@
 .floor { position: sticky; top: min(8px, 100dvh - 502px); box-shadow: 0 4px 18px #54402f40 }
 
 /* The papers are one layer, which passes behind whatever sticks to the window's edges. */
-.papers { display: grid; gap: 12px; min-width: 0; isolation: isolate }
+.papers { display: flex; flex-direction: column; gap: 12px; min-width: 0; isolation: isolate }
 
 .speaker {
   display: flex;
@@ -46,4 +46,7 @@
 
 @media (max-width: 500px) and (min-height: 620px) {
   .tapestry { position: sticky; top: 0; z-index: 1 }
+
+  /* Planning scrolls down to the words, and Plan and Hint stay in reach under the field. */
+  .pinned { position: sticky; top: calc(100vw * 688 / 960); z-index: 1; margin-block: -4px; padding-block: 4px; background: #f8f1de }
 }

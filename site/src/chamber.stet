@@ -71,7 +71,7 @@ view Speaker(play: game, number: docket.Number) {
 
 view Papers(play: game) {
   <div class="papers">
-    <div class="tools">
+    <div class="tools" class.pinned={play.is_planning}>
       <button
         aria-pressed={play.is_planning}
         disabled={play.sitting.outcome() != :undecided or play.is_busy}

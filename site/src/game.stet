@@ -11,6 +11,9 @@ import ./words { Word }
 // The house rests between a plan's votes, so that each count can be read.
 const rest_time = 1s
 
+// In these windows chamber.css pins the field to the top, so a scroll keeps the banners in sight.
+const pinned_field = "(max-width: 500px) and (min-height: 620px)"
+
 // The slot's key is read once, so a view that has a game needs `number` as its own key.
 pub helper game(number: docket.Number) {
   live saved =
@@ -61,6 +64,7 @@ pub helper game(number: docket.Number) {
   pub fn toggle_planning() {
     @wants_to_plan = not @is_planning
     drop_business()
+    if @is_planning { show_first_row() }
   }
 
   pub fn add_to_plan() {
@@ -69,8 +73,13 @@ pub helper game(number: docket.Number) {
     @saved.change(it => it.add_to_plan(current, step))
     clear_business()
 
-    // On a phone, this brings a finished plan and its button back into sight.
-    Window.focus(if @plan.is_full() or @plan.reaches_goal() { "slate" } else { "desk" })
+    if @plan.is_full() or @plan.reaches_goal() {
+      // On a phone, this brings a finished plan and its button back into sight.
+      Window.focus("slate")
+    } else {
+      Window.focus("desk")
+      show_first_row()
+    }
   }
 
   pub fn strike_after(word: Word) {
@@ -148,6 +157,9 @@ pub helper game(number: docket.Number) {
       weigh(word)
     } else {
       @business = :stumped
+
+      // The Speaker will send the player back to the plan, which a phone may have scrolled past.
+      Window.scroll_into_view("slate")
     }
 
     @saved.change(it => it.take_hint())
@@ -174,6 +186,11 @@ pub helper game(number: docket.Number) {
 
   fn weigh(word: Word) {
     @business = :weighed(Motion { law: @plan.last_word(), word })
+  }
+
+  // On a phone, the slate pushes the words down behind the Speaker as it appears and as it grows.
+  fn show_first_row() {
+    if Window.matches_media(pinned_field) { Window.scroll_into_view("loathers-0") }
   }
 
   fn divide(motion: Motion) {
