@@ -1,5 +1,6 @@
 // A plan is a chain of words that the player means to put to the house.
 import ./ladder
+import ./session { Session, is_shortest_chain, is_winning_chain }
 import ./sitting { Motion, Sitting }
 import ./words { Word }
 
@@ -74,7 +75,11 @@ pub fn Plan.can_add(self, word: Word) -> Bool {
   words.is_amendment(step.law, word) and not @sitting.has_defeated(step)
 }
 
-pub fn Plan.can_grow(self) -> Bool { words.amendments(@last_word()).any(word => @can_add(word)) }
+pub fn Plan.can_grow(self) -> Bool {
+  claim result == any word: Word { @can_add(word) }
+
+  words.amendments(@last_word()).any(word => @can_add(word))
+}
 
 // Returns false if the word can't be added.
 pub fn Plan.add(edit self, word: Word) -> Bool {
@@ -87,15 +92,73 @@ pub fn Plan.add(edit self, word: Word) -> Bool {
   true
 }
 
+// Whether `rest` wins from the plan's last word, without going back through the law or the plan.
+spec fn Plan.is_way_on(self, rest: [Word]) -> Bool {
+  last = word_before(@sitting, @chain, @chain.size)
+  is_winning_chain(@sitting.session.house, rest, last, @sitting.session.goal)
+    and every i in 1..rest.size { rest[i] != @sitting.law() and not @chain.has(rest[i]) }
+}
+
+spec fn Plan.can_win_by(self, rest: [Word]) -> Bool {
+  @is_way_on(rest)
+    and @sitting.motions.size + @chain.size + rest.size - 1 <= @sitting.session.allotted
+}
+
 // Returns the next word of a shortest winning chain that the plan could go on with, if there is
 // one. It doesn't ask whether the steps that are already planned would carry.
 pub fn Plan.best_word(self) -> Word? {
-  if @chain.is_empty() { return @sitting.best_word() }
+  claim (result is not none) == (not @reaches_goal() and any rest: List<Word> { @can_win_by(rest) })
+  claim if result is some(word) {
+    any rest: List<Word> {
+      @can_win_by(rest) and rest.get(1) == word and every other: List<Word> {
+        if @can_win_by(other) { rest.size <= other.size }
+      }
+    }
+  }
+
+  claim if @chain.is_empty() { result == @sitting.best_word() }
+
+  // A hint never does harm: the word can be added, and its vote would carry.
+  claim if result is some(word) {
+    @can_add(word) and @sitting.session.house.carries(@last_word(), word)
+  }
+
+  claim never panics
+
+  if @chain.is_empty() {
+    prove every shortest: List<Word> {
+      if is_shortest_chain(
+        @sitting.session.house,
+        shortest,
+        @sitting.law(),
+        @sitting.session.goal,
+      ) {
+        shortest.all_distinct(word => word)
+      }
+    } by {
+      session.no_word_twice(@sitting.session.house, shortest, @sitting.law(), @sitting.session.goal)
+    }
+
+    return @sitting.best_word()
+  }
+
+  rest = try @shortest_way_on()
+  if rest.size - 1 > @sitting.motions_left() - @chain.size { return none }
+  prove @can_win_by(rest)
+  rest.get(1)
+}
+
+fn Plan.shortest_way_on(self) -> List<Word>? {
+  claim if result is some(rest) { @is_way_on(rest) }
+  claim every other: List<Word> {
+    if @is_way_on(other) { result is some(rest) and rest.size <= other.size }
+  }
+
+  claim never panics
+
   house = @sitting.session.house
   reach = ladder.explore(@last_word(), (from, to) => house.carries(from, to) and not @has(to))
-  rest = try reach.chain_to(@sitting.session.goal)
-  if rest.size - 1 > @sitting.motions_left() - @chain.size { return none }
-  rest.get(1)
+  reach.chain_to(@sitting.session.goal)
 }
 
 // Does nothing unless `word` is the law or is in the plan.
@@ -179,4 +242,98 @@ pub proof fn adding_gives_no_vote_away(plan: Plan, other: Plan, word: Word) {
   require plan.sitting.session.goal == other.sitting.session.goal
   require plan.sitting.session.allotted == other.sitting.session.allotted
   claim plan.can_add(word) == other.can_add(word)
+  claim plan.can_grow() == other.can_grow()
+
+  prove every next: Word { plan.can_add(next) == other.can_add(next) }
+}
+
+// Whether the plan is the beginning of `whole`, which is a shortest win from the law.
+spec fn Plan.begins(self, whole: [Word]) -> Bool {
+  is_shortest_chain(@sitting.session.house, whole, @sitting.law(), @sitting.session.goal)
+    and whole.size - 1 <= @sitting.motions_left()
+    and @chain.size < whole.size
+    and every i, word in @chain { whole[i + 1] == word }
+}
+
+// A plan that begins a shortest win gets a hint, and still begins one once that's added.
+proof fn a_hint_loses_no_ground(plan: Plan, whole: [Word]) {
+  require plan.begins(whole) and not plan.reaches_goal()
+  claim plan.best_word() is some(word)
+    and any next: List<Word> { plan.begins(next) and next.get(plan.chain.size + 1) == word }
+
+  (house, law, goal) = (plan.sitting.session.house, plan.sitting.law(), plan.sitting.session.goal)
+  size = plan.chain.size
+  session.no_word_twice(house, whole, law, goal)
+  prove plan.can_win_by(whole[size..])
+  word = plan.best_word() else return
+  prove every rest: List<Word> {
+    if plan.can_win_by(rest) and rest.get(1) == word and rest.size <= whole.size - size {
+      plan.begins(whole[..size] + rest) and (whole[..size] + rest).get(size + 1) == word
+    }
+  } by {
+    session.splice(house, whole, size, rest, law, goal)
+  }
+}
+
+// Whether `stages` begins with a fresh session's empty plan, and each adds the hint for the last.
+spec fn follows_hints(stages: [Plan]) -> Bool {
+  stages.size > 0
+    and stages[0].chain.is_empty()
+    and stages[0].sitting.motions.is_empty()
+    and every i in 1..stages.size {
+      identical(stages[i].sitting, stages[i - 1].sitting)
+        and stages[i - 1].best_word() returns _
+        and stages[i - 1].best_word() is some(word)
+        and stages[i].chain == stages[i - 1].chain + [word]
+    }
+}
+
+proof fn hints_begin_a_shortest_win(stages: [Plan], count: Int) {
+  require follows_hints(stages) and 0 <= count < stages.size
+  claim identical(stages[count].sitting, stages[0].sitting)
+  claim any whole: List<Word> { stages[count].begins(whole) }
+
+  if count == 0 {
+    prove stages[0].begins(stages[0].sitting.session.chain)
+    return
+  }
+
+  hints_begin_a_shortest_win(stages, count - 1)
+  before = stages[count - 1]
+  word = before.best_word() else return
+  prove every whole: List<Word> {
+    if before.begins(whole) {
+      any next: List<Word> {
+        before.begins(next) and next.get(before.chain.size + 1) == word
+      }
+    }
+  } by {
+    a_hint_loses_no_ground(before, whole)
+  }
+}
+
+// A fresh session's plan that's built from hints alone, until there are no more, carries all the
+// way to the goal in the fewest motions.
+pub proof fn hints_alone_plan_a_swift_win(stages: [Plan], plan: Plan) {
+  require follows_hints(stages) and identical(plan, stages[stages.size - 1])
+  require plan.best_word() returns _ and plan.best_word() is none
+
+  spec fresh = stages[0].sitting.session
+  claim plan.chain.size == fresh.fewest_motions() and plan.last_word() == fresh.goal
+  claim every i, word in plan.chain {
+    fresh.house.carries(word_before(plan.sitting, plan.chain, i), word)
+  }
+
+  hints_begin_a_shortest_win(stages, stages.size - 1)
+  prove every whole: List<Word> {
+    if plan.begins(whole) { plan.reaches_goal() }
+  } by {
+    a_hint_loses_no_ground(plan, whole)
+  }
+
+  prove every whole: List<Word> {
+    if plan.begins(whole) { whole.size == plan.chain.size + 1 }
+  } by {
+    session.no_word_twice(fresh.house, whole, fresh.start, fresh.goal)
+  }
 }

@@ -123,7 +123,12 @@ pub fn Progress.take_back(edit self, session: Session) {
   @keep(plan.after_taking_back(sitting))
 }
 
-pub fn Progress.take_hint(edit self) { @was_helped = true }
+pub fn Progress.take_hint(edit self) {
+  // A hint is help, and it changes neither the game nor the plan.
+  claim identical(self, Progress { ..old self, was_helped: true })
+
+  @was_helped = true
+}
 
 pub fn Progress.start_again(edit self) {
   claim @proposals.is_empty() and not @was_helped and @most_seals == old @most_seals

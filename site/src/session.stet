@@ -107,3 +107,23 @@ pub fn is_winning_chain(house: House, chain: [Word], start: Word, goal: Word) ->
 
   chain.first() == start and chain.last() == goal
 }
+
+// A winning chain can be left at any word, for a way from there that's no longer.
+pub proof fn splice(house: House, chain: [Word], at: Int, rest: [Word], start: Word, goal: Word) {
+  require is_winning_chain(house, chain, start, goal) and 0 <= at < chain.size
+  require is_winning_chain(house, rest, chain[at], goal) and at + rest.size <= chain.size
+  claim is_winning_chain(house, chain[..at] + rest, start, goal)
+}
+
+// A chain that came back to a word could be made shorter.
+pub proof fn no_word_twice(house: House, chain: [Word], start: Word, goal: Word) {
+  claim if is_shortest_chain(house, chain, start, goal) { chain.all_distinct(word => word) }
+
+  if not is_shortest_chain(house, chain, start, goal) { return }
+  prove every later in 0..chain.size {
+    every earlier in 0..later { chain[earlier] != chain[later] }
+  } by {
+    prove is_winning_chain(house, chain[later..], chain[later], goal)
+    splice(house, chain, earlier, chain[later..], start, goal)
+  }
+}
