@@ -271,6 +271,7 @@ proof fn a_hint_loses_no_ground(plan: Plan, whole: [Word]) {
       plan.begins(whole[..size] + rest) and (whole[..size] + rest).get(size + 1) == word
     }
   } by {
+    // The hint's way on is no longer than the rest of `whole`, so it can take its place.
     session.splice(house, whole, size, rest, law, goal)
   }
 }
@@ -293,10 +294,7 @@ proof fn hints_begin_a_shortest_win(stages: [Plan], count: Int) {
   claim identical(stages[count].sitting, stages[0].sitting)
   claim any whole: List<Word> { stages[count].begins(whole) }
 
-  if count == 0 {
-    prove stages[0].begins(stages[0].sitting.session.chain)
-    return
-  }
+  if count == 0 { return }
 
   hints_begin_a_shortest_win(stages, count - 1)
   before = stages[count - 1]

@@ -123,7 +123,6 @@ pub proof fn no_word_twice(house: House, chain: [Word], start: Word, goal: Word)
   prove every later in 0..chain.size {
     every earlier in 0..later { chain[earlier] != chain[later] }
   } by {
-    prove is_winning_chain(house, chain[later..], chain[later], goal)
     splice(house, chain, earlier, chain[later..], start, goal)
   }
 }
