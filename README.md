@@ -67,7 +67,8 @@ which carry and defeat the same motions as before.
 - A plan is always a chain of built-in words from the law, each one letter from the last, with none
   twice, and no longer than the motions left. It has no step that the minutes show as defeated, and
   nothing after the goal.
-- Planning never changes the game or gives a vote away. It uses no motion and isn't help.
+- Planning never changes the game or gives a vote away. It uses no motion and isn't help, though a
+  hint is.
 - While a game is undecided, Plan switches planning on and off. The page then offers the amendments
   of the plan's last word, and names the words that are one letter from the goal. A first press
   weighs a word, and a second adds it.
@@ -144,9 +145,17 @@ Unless a line says that something ends or can't panic, its proof is about calls 
   motions run out. No win takes one motion, or fewer than the session's chain, and every rider votes
   against some step of it. The laws that the reckoning is given are the opening one and then those
   that were carried, in order.
-- **Hints.** There's a hint exactly when a game that isn't won yet still can be. It begins a shortest
-  chain, carries, and leaves the goal in reach. The count of motions to take back is the least that
-  brings the goal in reach.
+- **Hints.** With planning off, there's a hint exactly when a game that isn't won yet still can be. It
+  begins a shortest chain, carries, and leaves the goal in reach. The count of motions to take back is
+  the least that brings the goal in reach. Recording a hint counts as help, and changes nothing else
+  in a save.
+- **Hints for a plan.** There's a word to weigh exactly when the plan isn't at the goal, and some
+  winning chain from its last word fits in the motions that it leaves, without going back through the
+  law or the plan. The word begins a shortest such chain, can be added, and would carry. For an empty
+  plan, it's the hint for the law. Whether any word can be added, which is what enables Hint once a
+  plan has begun, doesn't depend on the banners. A fresh session's plan that's built from hints until
+  there are no more ends at the goal, in the fewest motions, and each of its steps carries. Putting it
+  on the page is only tested.
 - **Taking back** strikes just the latest motion, refunds it, restores its law and counts as help.
 - **Seals.** Enacted is for any win, Swift for one in the fewest motions, and Unaided for one with no
   help on record. No motion, taking back or fresh start lowers the best count.
@@ -172,14 +181,16 @@ Unless a line says that something ends or can't panic, its proof is about calls 
 - That a number keeps its session. pinned_sessions.txt has 53 of them, and other tests pin the word
   list as it's read from words.txt, and some old saves.
 - Which banners are refused. Each listed word and row is tried at each position.
-- That following the hints from the start gives the session's own chain, and so its different
-  majorities. After a detour, a hint may repeat one.
+- That following the hints from the start, by votes or in a plan, gives the session's own chain, and
+  so its different majorities. After a detour, a hint may repeat one.
 - That today's session goes by the player's own date, in three time zones.
 - That each move, and each change to the plan, is saved by the press that makes it.
 - That "Put the plan" leaves the same game as calling its votes by hand, and that Stop or leaving
   ends it. A page that the browser puts away and later restores is tested only by sending its event.
-- That nothing on the page tells a good planned step from a bad one.
-- That a phone's first screen has the banners and two rows of words, with and without a touch screen.
+- That nothing on the page tells a good planned step from a bad one, until Hint is pressed.
+- That pressing Hint while planning only weighs its word, and leaves planning on.
+- That a phone's first screen has the banners and two rows of words, and one row after a press on
+  Plan, with and without a touch screen.
 - That the focused button is in sight, and that nothing covers the Speaker, at a few sizes of window.
 - That nothing is cut off or scrolls sideways, at fourteen widths from 320 pixels up.
 - All that the page shows and does: that each button reaches the right rule, that a hint is recorded
