@@ -1,6 +1,6 @@
 // A plan is a chain of words that the player means to put to the house.
 import ./ladder
-import ./session { Session, is_shortest_chain, is_winning_chain }
+import ./session { is_shortest_chain, is_winning_chain }
 import ./sitting { Motion, Sitting }
 import ./words { Word }
 
