@@ -122,56 +122,66 @@ These details were left open, and this is what was decided.
 
 ## What's proved
 
-Unless a line says that something ends or can't panic, its proof is about calls that return.
+The proofs are about the game's rules, and not the page. That each button uses the right rule, and
+that the page shows and stores its answer, is only tested. A proof says that an answer is right, but
+doesn't rule out a crash or a hang unless its line says so.
 
-- **Scores.** A banner has six different letters, and scores a word by the points above. The house
-  never carries both a change and its direct repeal. The count of ayes is the number of riders who
-  gain, and a rider gains by an amendment exactly when they rate its new letter above the old one.
-- **Words.** A law's amendments are exactly the listed words that differ from it in one place.
-- **Sessions.** Every session, set or snap, has a chain of amendments that all carry, each with a
-  different majority, and that reaches the goal. No chain is shorter, and the session allots three
-  motions more. Every rider scores the goal below the opening law, so the direct jump loses. No
-  banner is refused, though which banners those are is only tested. The majorities, the goal's scores
-  and the banners are checked as each session is made, and it's proved that one that fails can't be
-  made.
-- **Making them.** That ends for every number, and the attempts at a snap session can't panic.
-- **The next session** is the next number, or after one of eight digits a number from 13 to 99,012.
-  It's never a daily one. That the number is drawn at random is only tested.
-- **The search** ends, finds a chain whenever there is one, and finds a shortest one.
-- **Motions.** A proposal is accepted exactly when the game is undecided and the word is an amendment
-  of the law. It then uses one motion, and becomes law exactly when five or more riders score it
-  strictly higher. A refused one changes nothing.
-- **The end.** A game is won exactly when the law is the goal, and otherwise lost exactly when the
-  motions run out. No win takes one motion, or fewer than the session's chain, and every rider votes
-  against some step of it. The laws that the reckoning is given are the opening one and then those
-  that were carried, in order.
-- **Hints.** With planning off, there's a hint exactly when a game that isn't won yet still can be. It
-  begins a shortest chain, carries, and leaves the goal in reach. The count of motions to take back is
-  the least that brings the goal in reach. Recording a hint counts as help, and changes nothing else
-  in a save.
-- **Hints for a plan.** There's a word to weigh exactly when the plan isn't at the goal, and some
-  winning chain from its last word fits in the motions that it leaves, without going back through the
-  law or the plan. The word begins a shortest such chain, can be added, and would carry. For an empty
-  plan, it's the hint for the law. Whether any word can be added, which is what enables Hint once a
-  plan has begun, doesn't depend on the banners. A fresh session's plan that's built from hints until
-  there are no more ends at the goal, in the fewest motions, and each of its steps carries. Putting it
-  on the page is only tested.
-- **Taking back** strikes just the latest motion, refunds it, restores its law and counts as help.
+A *winning chain* is a run of amendments that all carry, and that ends at the goal.
+
+- **Scores.** A banner has six different letters, and scores a word by the points above. The ayes are
+  the riders whose score goes up. For an amendment, those are the ones who rate its new letter above
+  the old one. The house never carries both a change and its direct repeal.
+- **Words.** A law's amendments are exactly the built-in words that differ from it in one place.
+- **Sessions.** Every session allots three motions more than its shortest winning chain.
+- **No bad session is played.** Each is checked as it's made, and it's proved that none gets through
+  unless all of these hold.
+  - It has a shortest winning chain with a different majority for each step.
+  - Every rider scores the goal below the opening law, so the direct jump loses.
+  - Every banner passes the filter for offensive words. What that filter catches is only tested.
+- **Making a session** never hangs, whatever its number. Trying to draw a snap one never crashes.
+- **Next session** picks the next number, or one from 13 to 99,012 if this one has eight digits. It
+  never picks a daily session.
+- **The search for a chain** never hangs, and finds a shortest one whenever there's any.
+- **Motions.** A word can be put to the vote exactly when the game is undecided and it's an amendment
+  of the law. It uses one motion, and becomes law exactly when five or more riders score it strictly
+  higher. Proposing any other word changes nothing.
+- **Winning and losing.** A game is won exactly when the law is the goal, and otherwise lost exactly
+  when the motions run out. A win takes at least two motions, and never fewer than the session's
+  shortest chain. Every rider votes against some step of it. The laws that are listed for the table
+  of scores are the opening one and then those that were carried, in order.
+- **Taking back** undoes just the latest motion, refunds it and counts as help. When the goal is out
+  of reach, the number of motions to take back is the fewest that bring it in reach.
+- **Hints with planning off.** There's a hint exactly when the game isn't won yet, but still can be.
+  It begins a shortest winning chain, so it carries and leaves the goal in reach.
+- **Hints for a plan** look only at what can follow its last word. An earlier step may still be
+  defeated.
+  - There's a hint exactly when the plan isn't at the goal, but a winning chain from its last word
+    fits in the motions that it leaves, without going back through the law or the plan.
+  - The hinted word begins a shortest such chain, can be added, and would carry against the plan's
+    last word. For an empty plan, it's the hint with planning off.
+  - A fresh session's plan that's built from hints alone reaches the goal in the fewest motions, and
+    every step of it carries.
+- **Recording a hint** counts as help, and changes nothing else in a save.
 - **Seals.** Enacted is for any win, Swift for one in the fewest motions, and Unaided for one with no
-  help on record. No motion, taking back or fresh start lowers the best count.
-- **Plans.** Every plan, even one from a forged save, is a chain of built-in words from the law, each
-  one letter from the last, with none twice, and no longer than the motions left. It has no defeated
-  step, and nothing after the goal. A word is added exactly when it keeps all of that true, and the
-  answer is the same in any house that has the same law, goal, allowance and minutes, so it gives no
-  vote away. Adding and striking change nothing in a save but its plan. A motion, taking back and a
-  fresh start change the plan as the rules above say.
-- **Putting a plan.** When its first vote carries, all the rest of it is left. The rule for going on
-  says yes exactly when the vote carried, the goal is in reach and words remain. Calling the votes is
-  only tested.
-- **Saves.** A save reads back from JSON, and replays to the very motions that were saved. Even a
-  forged one replays to a game that keeps the rules, though its best count and its record of help are
-  taken on trust. A saved plan comes back whole if it fits, and is otherwise cut just before its first
-  word that can't be added. No two sessions share a storage key.
+  help on record. Start again clears that record. No motion, taking back or Start again lowers a
+  session's best count of seals.
+- **Plans.**
+  - Every plan is a chain of built-in words from the law, each one letter from the last, with none
+    twice, and no longer than the motions left. It has no step that the minutes show as defeated, and
+    nothing after the goal. A word can be added exactly when all of that stays true.
+  - Which words can be added gives no vote away. It depends only on the plan, the law, the goal, the
+    motions allotted and the minutes.
+  - Adding and striking words change nothing in a save but its plan. A motion, taking back and Start
+    again change the plan as described under Planning.
+- **Putting a plan.** When its first vote carries, all the rest of it is left. It's allowed to go on
+  exactly when that vote carried, the goal is in reach and words remain. Calling the votes one after
+  another is only tested.
+- **Saves.**
+  - A save comes back with the very motions and plan that were saved, so long as its number still
+    gives the same session, which is only tested. Each number has a save of its own.
+  - Even a forged save gives a game and a plan that keep the rules. A plan that doesn't fit is cut
+    just before its first word that can't be added. The best count of seals and the record of help
+    are taken on trust.
 
 ## What's only tested
 
