@@ -64,3 +64,68 @@ README.md allows each of these, but they could hurt a player.
 - The first screen and a press on Plan at 390 by 700, in 20 sessions, with and without touch.
 
 Only Chromium was tried, and nobody listened to the sound.
+
+## 2027-01-08, at c042e99
+
+A second look, at what the review above left out. It found two more small bugs, both in planning,
+and neither loses anything. The code hasn't changed since that review, so its two are still open.
+
+### Bugs
+
+Both were seen in the built page, in Chromium.
+
+**1. On a phone whose window is under 620 pixels tall, pressing Plan leaves no word in sight.**
+
+- Input: at 360 by 619, by touch, open a fresh session 1 and press Plan. Then press CORK twice.
+- Right: README.md says, with no limit on height, that "on a phone, pressing Plan scrolls just far
+  enough to show a row of words, and so does adding a word". At 360 by 620, each of those leaves all
+  nine banners and a row of words in sight.
+- Seen: Plan doesn't scroll at all. The row that was in sight is pushed out of it, while the Speaker
+  says to choose a word, which is what the last ticket complained of. Adding CORK then scrolls to 341
+  pixels, which shows every word and no banner. At 360 by 600 and 375 by 553, too, Plan shows no
+  word and adding one hides every banner.
+
+**2. At a dead end in a plan, the Speaker says to choose a word, and there's none to choose.**
+
+- Input: in a fresh session 5, press Plan, and add DATE and DATA. Or, in session 1, add FORK, FOLK
+  and YOLK. By the word list, each of the twelve set sessions has such a plan.
+- Right: the Speaker says that nothing more can be added, as happens when a plan reaches the goal or
+  takes every motion. DATA's only amendment is DATE, which is already planned, so saying that gives
+  no vote away.
+- Seen: "Choose a word to follow DATA." The one word on offer, Hint and "Add to the plan" are all
+  disabled. Nothing says why, or that the way out is to strike a word.
+
+### For the owner to decide
+
+README.md doesn't rule these out, but they could hurt a player.
+
+- **On a tablet, the page scrolls away from the riders just as their votes are shown.** At 768 by
+  1024, in session 5, press DATE twice. As the riders arrive, the page jumps 311 pixels, and takes
+  six banners and the field's count out of sight, though words were in sight already. At 900 by 700
+  and 375 by 553, all nine banners go. The Speaker still gives the count.
+- **A phone held sideways never shows a word and a banner together.** At 844 by 390, in session 1, no
+  scroll position shows more than six whole banners, or any beside a word. So counting a word's votes
+  means scrolling up and back.
+- **When storage is blocked or full, the warning covers the Speaker on a phone.** At 390 by 700,
+  after the first vote, it hides the verdict and the Speaker's button until it's dismissed. Later
+  votes in that session bring no warning. With storage blocked, opening another session and going
+  Back loses the game.
+- **With a wide fallback font, a phone's banners are hard to read.** The page brings no font of its
+  own. With only DejaVu installed, at 390 by 700, the points run into the next letter, so that
+  session 20270108 has a row that reads "N+3O+2U+1".
+
+### What was tried
+
+- All twelve set sessions, won with three seals by Tab and Enter alone, in the release build, offline
+  and with the sound on. Where the focus goes when its button is disabled or removed, and whether
+  it's in sight at seven sizes of window, down to 320 by 256.
+- Short phones, phones held sideways, tablets and short desktop windows. Dark mode, forced colors,
+  reduced motion and a fallback font. The scroll position after Next session, Back and Try again.
+- Two tabs at once: rival votes, a hint during the other's vote, Start again after the other's win,
+  playing another session while a plan is put, and clearing storage. The tabs agreed each time.
+- Storage that the browser refuses altogether.
+- 150 daily sessions opened in one tab. The slowest took half a second, and the page was left with
+  under 4 MB of heap.
+
+Again only Chromium was tried, with phones and tablets emulated. The notes of the sound were counted,
+but nobody listened, and no screen reader was used.
