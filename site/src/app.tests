@@ -1,4 +1,5 @@
 import test_tabs { BrowserTab, css, open_blank_tab, open_tab, wait }
+import ./screen { Screen }
 import ./steps { add, call_vote, open_and_plan, put, text_of, work_to_play }
 
 with test_tabs
@@ -69,14 +70,8 @@ fn open_on_a_phone(session: Str, has_touch: Bool) -> BrowserTab {
   tab
 }
 
-// Whether all of `target` is on the phone's screen, and clear of each of `covers`.
 fn is_in_sight(tab: BrowserTab, target: Str, covers: Str) -> Bool {
-  (boxes, others) = (tab.bounding_boxes(target), tab.bounding_boxes(css(covers)))
-  not boxes.is_empty() and boxes.all(box => {
-    is_on_screen =
-      box.x >= 0.0 and box.x + box.width <= 390.0 and box.y >= 0.0 and box.y + box.height <= 700.0
-    is_on_screen and not others.any(other => other.overlaps(box))
-  })
+  Screen { tab, width: 390, height: 700 }.shows(target, covers)
 }
 
 // Besides the ticket's own, these have the longest title, the widest words, and a notice as well as

@@ -1,0 +1,47 @@
+// Steps for the tests of what's in sight. A click would scroll to its target, and these don't.
+import test_tabs { BoundingBox, BrowserTab, css, open_blank_tab, wait }
+
+// A tab, and the size of its window.
+pub data Screen { tab: BrowserTab, width: Int, height: Int }
+
+pub fn open_screen(width: Int, height: Int, session: Int) -> Screen {
+  tab = open_blank_tab()
+  tab.add_touch_screen()
+  tab.resize(width, height)
+  tab.visit("/?session={session}")
+  Screen { tab, width, height }
+}
+
+// Whether all of `target` is on the screen, and clear of each of `covers`.
+pub fn Screen.shows(self, target: Str, covers: Str) -> Bool {
+  (boxes, others) = (@tab.bounding_boxes(target), @tab.bounding_boxes(css(covers)))
+  not boxes.is_empty() and boxes.all(box => {
+    is_on_screen = box.x >= 0.0
+      and box.x + box.width <= F64(@width)
+      and box.y >= 0.0
+      and box.y + box.height <= F64(@height)
+    is_on_screen and not others.any(other => other.overlaps(box))
+  })
+}
+
+pub fn Screen.shows_plan_button(self) -> Bool { @shows("Plan", ".tapestry, .speaker") }
+
+pub fn Screen.scrolled(self) -> F64 { -@tab.bounding_box(css(".page")).y }
+
+pub fn Screen.scroll_to(self, top: F64) { @tab.scroll_by(css(".page"), 0.0, top - @scrolled()) }
+
+// Taps the middle of `spot`, whatever is there, and lets a second pass.
+pub fn Screen.tap(self, spot: BoundingBox) {
+  page = @tab.bounding_box(css(".page"))
+  (x, y) = (spot.x + spot.width / 2.0, spot.y + spot.height / 2.0)
+  @tab.finger_down(css(".page"), x - page.x, y - page.y)
+  @tab.finger_up()
+  wait(1s)
+}
+
+// Taps `target` where it is, and returns that spot.
+pub fn Screen.press(self, target: Str) -> BoundingBox {
+  spot = @tab.bounding_box(target)
+  @tap(spot)
+  spot
+}
