@@ -8,6 +8,7 @@ pub fn open_screen(width: Int, height: Int, session: Int) -> Screen {
   tab = open_blank_tab()
   tab.add_touch_screen()
   tab.resize(width, height)
+  tab.set_frame_rate(10)
   tab.visit("/?session={session}")
   Screen { tab, width, height }
 }
@@ -25,6 +26,22 @@ pub fn Screen.shows(self, target: Str, covers: Str) -> Bool {
 }
 
 pub fn Screen.shows_plan_button(self) -> Bool { @shows("Plan", ".tapestry, .speaker") }
+
+// The part of `target` that's on the screen and clear of `covers`, which lie right across it. It
+// has no height if there's none.
+pub fn Screen.part_shown(self, target: Str, covers: Str) -> BoundingBox {
+  box = @tab.bounding_box(target)
+  var top = max(box.y, 0.0), bottom = min(box.y + box.height, F64(@height))
+  for cover in @tab.bounding_boxes(css(covers)).filter(cover => cover.overlaps(box)) {
+    if cover.y <= top {
+      top = max(top, cover.y + cover.height)
+    } else {
+      bottom = min(bottom, cover.y)
+    }
+  }
+
+  BoundingBox { ..box, y: top, height: max(bottom - top, 0.0) }
+}
 
 pub fn Screen.scrolled(self) -> F64 { -@tab.bounding_box(css(".page")).y }
 

@@ -1,7 +1,14 @@
 // Tests of what each press leaves in sight.
-import test_tabs
+import json
+import random
+import test_tabs { css }
+import ./docket
+import ./plan { Plan }
+import ./progress { Progress }
 import ./screen { Screen, open_screen }
-import ./steps { add, is_planning, plan, work_to_play }
+import ./sitting { Sitting }
+import ./steps { add, is_planning, work_to_play }
+import ./words
 
 with test_tabs
 
@@ -21,9 +28,9 @@ test "pressing the spot where Plan was doesn't strike the plan" {
   spot = phone.press("Plan")
   expect is_planning(phone.tab) and phone.shows_plan_button()
   phone.tap(spot)
-  expect plan(phone.tab) == "CORK COOK"
+  expect steps.plan(phone.tab) == "CORK COOK"
   phone.tab.reload()
-  expect plan(phone.tab) == "CORK COOK"
+  expect steps.plan(phone.tab) == "CORK COOK"
 }
 
 test "switching planning off leaves Plan in sight, and its spot doesn't strike the plan" {
@@ -32,7 +39,7 @@ test "switching planning off leaves Plan in sight, and its spot doesn't strike t
   spot = phone.press("Plan")
   expect not is_planning(phone.tab) and phone.shows_plan_button()
   phone.tap(spot)
-  expect plan(phone.tab) == work_to_play
+  expect steps.plan(phone.tab) == work_to_play
 }
 
 test "switching planning off leaves Plan in sight after words have been added" {
@@ -41,4 +48,52 @@ test "switching planning off leaves Plan in sight after words have been added" {
   add(phone.tab, "CORK COOK")
   _ = phone.press("Plan")
   expect not is_planning(phone.tab) and phone.shows_plan_button()
+}
+
+// These have each layout, both tall and short.
+const windows: List<(Int, Int)> = [
+  (320, 568), (360, 640), (375, 500), (390, 700), (430, 550), (500, 620), (600, 620), (768, 1024),
+  (844, 390), (956, 400), (1280, 480), (1280, 640),
+]
+
+// Draws a plan of any length for a fresh session, out of the steps that `allows` lets through.
+fn draw_plan(session: Int, edit rng: random.Rng, allows: fn(Plan, words.Word) -> Bool) -> Plan {
+  var drawn = Plan(Sitting(docket.session_for(session)), [])
+  for _ in 0..rng.below(drawn.sitting.motions_left() + 1) {
+    offered = words.amendments(drawn.last_word())
+    word =
+      rng.choice(offered.filter(word => drawn.can_add(word) and allows(drawn, word))) else break
+    expect drawn.add(word)
+  }
+
+  drawn
+}
+
+// The page takes this up as it would another tab's save.
+fn Screen.start_with(self, session: Int, drawn: Plan) {
+  @tab.store(:local, "session-{session}", json.encode(Progress { planned: drawn.chain }))
+}
+
+test "wherever Plan is pressed, it's then in sight, and nothing at that spot can lose a word" {
+  set_time_limit(180s)
+  (width, height) = each(windows)
+  window = open_screen(width, height, 5)
+  var rng = random.new(width + height), presses = 0
+  while presses < 12 {
+    if rng.chance(0.3) { window.start_with(5, draw_plan(5, edit rng, (_, _) => true)) }
+    if rng.chance(0.7) {
+      window.scroll_to(F64(max(0, rng.between(-100, width * 3 / 4))))
+    }
+
+    spot = window.part_shown("Plan", ".tapestry, .speaker")
+    if spot.height < 4.0 { continue }
+    was_planning = is_planning(window.tab)
+    window.tap(spot)
+    expect is_planning(window.tab) != was_planning and window.shows_plan_button()
+    for box in window.tab.bounding_boxes(css(".slate button, .tools button:nth-child(n+3)")) {
+      expect not box.overlaps(spot)
+    }
+
+    presses += 1
+  }
 }
