@@ -93,6 +93,8 @@ These details were left open, and this is what was decided.
 - The house rests for a second between a plan's votes, so that each count can be read.
 - Take back and Start again leave planning on. The straw poll switches it off, since the riders take
   sides for that.
+- Plan is wholly in sight after every press on it. Unless the player scrolls, pressing the same spot
+  again never strikes a word. On a phone Plan may move, so the plan's words are indented past it.
 - A word that can't be added is still shown, but can't be pressed.
 - On a phone, pressing Plan scrolls just far enough to show a row of words, and so does adding a word
   that doesn't finish the plan. While planning, Plan, Hint and the two buttons beside them stay under

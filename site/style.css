@@ -26,6 +26,9 @@ html, body { background: #f8f1de; color: var(--ink) }
 :where(button:not(.primary, .ghost), .button) { border: 1px solid var(--rule); background: var(--paper); color: var(--ink) }
 :where(button:enabled, .button):hover { border-color: var(--ink) }
 
+/* Left to itself, the browser scrolls as the papers grow, which can bring the plan under a finger. */
+html { overflow-anchor: none }
+
 /* This keeps whatever has the focus clear of the field and the Speaker, which stick to the edges.
    The Speaker's own focus needs no room, and would scroll the page to find some. */
 @media (max-width: 940px) {

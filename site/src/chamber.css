@@ -36,8 +36,12 @@
 
 @media (max-width: 500px) {
   .chamber, .papers { gap: 6px }
-  .tools { gap: 4px }
-  .tools button { min-height: 36px; padding-inline: 4px; font-size: 0.95rem }
+
+  /* Pressing Plan scrolls the page under the finger, so nothing below Plan may lose a word. These
+     buttons don't wrap, and slate.css keeps its own out of Plan's column. */
+  .papers { --plan-width: 18vw }
+  .tools { display: grid; grid-template-columns: var(--plan-width) auto auto auto; gap: 4px }
+  .tools button { min-height: 36px; padding: 0 4px; font-size: 0.95rem; line-height: 1; white-space: normal }
   .speaker { min-height: 88px; padding-block: 4px; font-size: 0.8rem }
   .speaker p { line-height: 1.2 }
   .speaker strong { font-size: 1.2em }

@@ -5,14 +5,12 @@ import ./field
 import ./herald
 import ./progress { Progress }
 import ./scene { Scene }
+import ./sight
 import ./sitting { Motion }
 import ./words { Word }
 
 // The house rests between a plan's votes, so that each count can be read.
 const rest_time = 1s
-
-// In these windows chamber.css pins the field to the top, so a scroll keeps the banners in sight.
-const pinned_field = "(max-width: 500px) and (min-height: 620px)"
 
 // The slot's key is read once, so a view that has a game needs `number` as its own key.
 pub helper game(number: docket.Number) {
@@ -64,7 +62,8 @@ pub helper game(number: docket.Number) {
   pub fn toggle_planning() {
     @wants_to_plan = not @is_planning
     drop_business()
-    if @is_planning { show_first_row() }
+    sight.show_plan_button()
+    if @is_planning { sight.show_first_row() }
   }
 
   pub fn add_to_plan() {
@@ -78,7 +77,7 @@ pub helper game(number: docket.Number) {
       Window.focus("slate")
     } else {
       Window.focus("desk")
-      show_first_row()
+      sight.show_first_row()
     }
   }
 
@@ -186,11 +185,6 @@ pub helper game(number: docket.Number) {
 
   fn weigh(word: Word) {
     @business = :weighed(Motion { law: @plan.last_word(), word })
-  }
-
-  // On a phone, the slate pushes the words down behind the Speaker as it appears and as it grows.
-  fn show_first_row() {
-    if Window.matches_media(pinned_field) { Window.scroll_into_view("loathers-0") }
   }
 
   fn divide(motion: Motion) {
