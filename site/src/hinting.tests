@@ -2,7 +2,7 @@
 import test_tabs { BrowserTab, css, open_tab, wait }
 import ./steps {
   add, allowance, chosen, detail, headline, is_planning, minutes, open_and_plan, plan, put,
-  put_plan, strike_after, text_of,
+  put_plan, strike_after, text_of, work_to_play,
 }
 
 with test_tabs
@@ -104,6 +104,36 @@ test "a hint says when there's no way on, and that's help too" {
   add(tab, "DATE DOTE DOVE LOVE")
   put_plan(tab)
   expect awards(tab) == "Enacted Swift Not unaided"
+}
+
+test "a hint names a planned step that would be defeated, and that's help too" {
+  tab = open_and_plan(1, "PORK")
+  tab.click("PARK")
+  tab.click("Hint")
+  expect is_planning(tab) and chosen(tab) == "" and tab.is_disabled("Add to the plan")
+  expect headline(tab) == "PORK would be defeated."
+  expect detail(tab) == "Strike it, by pressing the word before it in the plan."
+  expect plan(tab) == "PORK" and allowance(tab) == "10 motions left" and minutes(tab) == ""
+  strike_after(tab, "WORK")
+  add(tab, work_to_play)
+  put_plan(tab)
+  expect allowance(tab) == "3 motions left" and awards(tab) == "Enacted Swift Not unaided"
+}
+
+// The three steps would get 5, 4 and 2 ayes.
+test "a hint names the first step that would be defeated, and goes on once that's struck" {
+  tab = open_and_plan(2, "LOAD ROAD GOAD")
+  tab.click("Hint")
+  expect headline(tab) == "ROAD would be defeated." and chosen(tab) == ""
+  strike_after(tab, "LOAD")
+  tab.click("Hint")
+  expect chosen(tab) == "GOAD"
+}
+
+test "a hint names a step that would be defeated even if there's no way on from it" {
+  tab = open_and_plan(5, "HAZE")
+  tab.click("Hint")
+  expect headline(tab) == "HAZE would be defeated."
 }
 
 test "Hint can't be pressed when the plan takes every motion, but can with planning off" {
