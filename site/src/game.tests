@@ -2,7 +2,7 @@ import random
 import test_tabs { BrowserTab, css, open_tab, wait }
 import ./model { Model, neighbors, second_session }
 import ./steps {
-  add, allowance, banners, call_vote, chosen, detail, law, plan, put, put_plan, strike_after,
+  add, allowance, banners, call_vote, chosen, detail, headline, law, plan, put, put_plan, strike_after,
   text_of, work_to_play,
 }
 
@@ -233,6 +233,7 @@ fn plan_by_hint(tab: BrowserTab, edit plain: Model) {
   plain.was_helped = true
   (word, best) = (chosen(tab), plain.best_words_to_plan())
   expect if best.is_empty() { word == "" } else { best.has(word) }
+  expect headline(tab).strip_suffix(" would be defeated.") == plain.first_loser()
   if best.is_empty() { return }
   tab.click(word)
   plain.plan.push(word)

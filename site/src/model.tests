@@ -139,8 +139,20 @@ fn Model.words_to_finish_in(self, motions: Int) -> List<Text> {
   })
 }
 
+// The first planned word that would be defeated.
+pub fn Model.first_loser(self) -> Text? {
+  var law = @law()
+  for word in @plan {
+    if @ayes(law, word) < 5 { return word }
+    law = word
+  }
+
+  none
+}
+
 // The words that Hint may weigh while planning.
 pub fn Model.best_words_to_plan(self) -> List<Text> {
+  if @first_loser() is not none { return [] }
   for motions in 1..=@motions_left() - @plan.size {
     found = @words_to_finish_in(motions)
     if not found.is_empty() { return found }

@@ -104,6 +104,13 @@ spec fn Plan.can_win_by(self, rest: [Word]) -> Bool {
     and @sitting.motions.size + @chain.size + rest.size - 1 <= @sitting.session.allotted
 }
 
+// Whether each step that's planned would carry.
+spec fn Plan.would_carry(self) -> Bool {
+  every i, word in @chain {
+    @sitting.session.house.carries(word_before(@sitting, @chain, i), word)
+  }
+}
+
 // Returns the next word of a shortest winning chain that the plan could go on with, if there is
 // one. It doesn't ask whether the steps that are already planned would carry.
 pub fn Plan.best_word(self) -> Word? {
@@ -123,6 +130,8 @@ pub fn Plan.best_word(self) -> Word? {
     @can_add(word) and @sitting.session.house.carries(@last_word(), word)
   }
 
+  // Nor does it lead the player on with a plan that's bound to fail.
+  claim if result is not none { @would_carry() }
   claim never panics
 
   if @chain.is_empty() {
