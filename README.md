@@ -107,6 +107,10 @@ These details were left open, and this is what was decided.
 - While planning, it advises on the plan's last word. It leaves planning on, and weighs the word that
   begins a shortest winning chain from there, in place of any that was being weighed. It never adds
   the word, and it can't be pressed once the plan ends at the goal.
+- If any planned step would be defeated, Hint leaves no word weighed. The Speaker names the first
+  such step and says to strike it, whether or not there's a way on from the plan's end.
+- Once Hint has weighed a word for a plan, adding it and then only hinted words reaches the goal, and
+  putting that plan wins.
 - The same position always gets the same word. With an empty plan, that's the one that Hint gives
   with planning off.
 - A player who builds a fresh session's plan from hints alone, and puts it, wins in the fewest
@@ -120,7 +124,6 @@ These details were left open, and this is what was decided.
   for nothing. The Speaker then says that there's no way on, and that costs the seal too.
 - Hint can't be pressed when no word can be added, as when the plan takes every motion. With an empty
   plan, it can be pressed just when it could with planning off.
-- A hint doesn't check the steps that are already planned, so one of those may still be defeated.
 
 ## What's proved
 
@@ -155,12 +158,15 @@ A *winning chain* is a run of amendments that all carry, and that ends at the go
   of reach, the number of motions to take back is the fewest that bring it in reach.
 - **Hints with planning off.** There's a hint exactly when the game isn't won yet, but still can be.
   It begins a shortest winning chain, so it carries and leaves the goal in reach.
-- **Hints for a plan** look only at what can follow its last word. An earlier step may still be
-  defeated.
-  - There's a hint exactly when the plan isn't at the goal, but a winning chain from its last word
-    fits in the motions that it leaves, without going back through the law or the plan.
+- **Hints for a plan.**
+  - There's a hinted word exactly when every planned step would carry, the plan isn't at the goal,
+    and a winning chain from its last word fits in the motions that it leaves, without going back
+    through the law or the plan.
+  - There's a step to name exactly when one would be defeated, and it's the first of those.
   - The hinted word begins a shortest such chain, can be added, and would carry against the plan's
     last word. For an empty plan, it's the hint with planning off.
+  - Once a hinted word is added, every step would carry, and either the plan is at the goal or
+    there's another hinted word. So hints alone finish it.
   - A fresh session's plan that's built from hints alone reaches the goal in the fewest motions, and
     every step of it carries.
 - **Recording a hint** counts as help, and changes nothing else in a save.
@@ -176,8 +182,9 @@ A *winning chain* is a run of amendments that all carry, and that ends at the go
   - Adding and striking words change nothing in a save but its plan. A motion, taking back and Start
     again change the plan as described under Planning.
 - **Putting a plan.** When its first vote carries, all the rest of it is left. It's allowed to go on
-  exactly when that vote carried, the goal is in reach and words remain. Calling the votes one after
-  another is only tested.
+  exactly when that vote carried, the goal is in reach and words remain. If it would carry all the
+  way to the goal, its first vote either wins or lets it go on with another such plan. Calling the
+  votes one after another is only tested.
 - **Saves.**
   - A save comes back with the very motions and plan that were saved, so long as its number still
     gives the same session, which is only tested. Each number has a save of its own.
@@ -200,7 +207,7 @@ A *winning chain* is a run of amendments that all carry, and that ends at the go
 - That "Put the plan" leaves the same game as calling its votes by hand, and that Stop or leaving
   ends it. A page that the browser puts away and later restores is tested only by sending its event.
 - That nothing on the page tells a good planned step from a bad one, until Hint is pressed.
-- That pressing Hint while planning only weighs its word, and leaves planning on.
+- That pressing Hint while planning only weighs its word or names a step, and leaves planning on.
 - That a phone's first screen has the banners and two rows of words, and one row after a press on
   Plan, with and without a touch screen.
 - That the focused button is in sight, and that nothing covers the Speaker, at a few sizes of window.

@@ -2,8 +2,8 @@ import random
 import test_tabs { BrowserTab, css, open_tab, wait }
 import ./model { Model, neighbors, second_session }
 import ./steps {
-  add, allowance, banners, call_vote, chosen, detail, headline, law, plan, put, put_plan, strike_after,
-  text_of, work_to_play,
+  add, allowance, banners, call_vote, chosen, detail, headline, law, plan, put, put_plan,
+  strike_after, text_of, work_to_play,
 }
 
 with test_tabs

@@ -43,7 +43,7 @@ pub view Guide(on.close) {
     <p>
       <b>"Hint"</b>
       " chooses the next word of a shortest win, and costs the Unaided seal. While you’re planning, it goes on from the plan’s last word, and weighs a word for you to add, or says that there’s no way on. "
-      "It doesn’t check the steps that you’ve already planned."
+      "But if a step that you’ve already planned would be defeated, it names the first such step for you to strike, and weighs nothing."
     </p>
     <p>
       <b>"Put the plan"</b>

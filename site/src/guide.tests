@@ -17,6 +17,7 @@ test "the guide explains planning" {
   tab.click("How to play")
   expect text_of(tab, "dialog p b") == "Plan ahead. Hint Put the plan"
   expect text_of(tab, "dialog p").contains("planning, it goes on from the plan’s last word")
+  expect text_of(tab, "dialog p").contains("would be defeated, it names the first such step")
 }
 
 test "pressing a word again calls its vote, and the keyboard goes on from the desk" {

@@ -152,7 +152,15 @@ test "when the goal is out of the law's reach, a hint says what to take back" {
   expect tab.is_disabled("Hint")
   add(tab, "HIVE HIRE")
   tab.click("Hint")
-  expect detail(tab) == "LOVE is now out of reach. Take back 1 motion, or start again."
+  expect headline(tab) == "HIVE would be defeated."
+
+  // Nothing carries against HAVE, but WOOL would against WOOD.
+  tab.visit("/?session=4")
+  put(tab, "CORD WORD WOOD")
+  tab.click("Plan")
+  add(tab, "WOOL")
+  tab.click("Hint")
+  expect detail(tab) == "WARM is now out of reach. Take back 1 motion, or start again."
 }
 
 test "a hint lapses if another tab has changed the plan, and this one hasn't heard yet" {

@@ -104,6 +104,12 @@ spec fn Plan.can_win_by(self, rest: [Word]) -> Bool {
     and @sitting.motions.size + @chain.size + rest.size - 1 <= @sitting.session.allotted
 }
 
+spec fn Plan.is_best_way_on(self, rest: [Word]) -> Bool {
+  @can_win_by(rest) and every other: List<Word> {
+    if @can_win_by(other) { rest.size <= other.size }
+  }
+}
+
 // Whether each step that's planned would carry.
 spec fn Plan.would_carry(self) -> Bool {
   every i, word in @chain {
@@ -111,16 +117,37 @@ spec fn Plan.would_carry(self) -> Bool {
   }
 }
 
-// Returns the next word of a shortest winning chain that the plan could go on with, if there is
-// one. It doesn't ask whether the steps that are already planned would carry.
-pub fn Plan.best_word(self) -> Word? {
-  claim (result is not none) == (not @reaches_goal() and any rest: List<Word> { @can_win_by(rest) })
-  claim if result is some(word) {
-    any rest: List<Word> {
-      @can_win_by(rest) and rest.get(1) == word and every other: List<Word> {
-        if @can_win_by(other) { rest.size <= other.size }
-      }
+// Returns the first planned word whose vote would be lost. That gives a vote away, so only a hint
+// may tell of it.
+pub fn Plan.first_defeat(self) -> Word? {
+  claim (result is none) == @would_carry()
+  claim every i, word in @chain {
+    if result == word {
+      not @sitting.session.house.carries(word_before(@sitting, @chain, i), word)
+        and every earlier in 0..i {
+          @sitting.session.house.carries(word_before(@sitting, @chain, earlier), @chain[earlier])
+        }
     }
+  }
+
+  claim if result is some(word) { @chain.has(word) }
+
+  var law = @sitting.law()
+  for word in @chain {
+    if not @sitting.session.house.carries(law, word) { return word }
+    law = word
+  }
+
+  none
+}
+
+// Returns the next word of a shortest winning chain that the plan could go on with, if there is
+// one and no step that's already planned would be defeated.
+pub fn Plan.best_word(self) -> Word? {
+  claim (result is not none)
+    == (@would_carry() and not @reaches_goal() and any rest: List<Word> { @can_win_by(rest) })
+  claim if result is some(word) {
+    any rest: List<Word> { @is_best_way_on(rest) and rest.get(1) == word }
   }
 
   claim if @chain.is_empty() { result == @sitting.best_word() }
@@ -151,6 +178,7 @@ pub fn Plan.best_word(self) -> Word? {
     return @sitting.best_word()
   }
 
+  if @first_defeat() is not none { return none }
   rest = try @shortest_way_on()
   if rest.size - 1 > @sitting.motions_left() - @chain.size { return none }
   prove @can_win_by(rest)
@@ -254,6 +282,57 @@ pub proof fn adding_gives_no_vote_away(plan: Plan, other: Plan, word: Word) {
   claim plan.can_grow() == other.can_grow()
 
   prove every next: Word { plan.can_add(next) == other.can_add(next) }
+}
+
+proof fn the_rest_is_a_way_on(plan: Plan, rest: [Word], longer: Plan) {
+  require plan.is_best_way_on(rest) and rest.size > 1
+  require identical(longer.sitting, plan.sitting) and longer.chain == plan.chain + [rest[1]]
+  claim longer.can_win_by(rest[1..])
+
+  // If it came back to its first word, there'd be a shorter way.
+  prove every i in 2..rest.size { rest[i] != rest[1] } by {
+    prove if rest[i] == rest[1] { plan.can_win_by(rest[..1] + rest[i..]) }
+  }
+}
+
+// Once a hinted word is added, every step would carry, and there's another hint unless the plan is
+// at the goal. A plan can only grow so far, so hints alone finish it.
+pub proof fn a_hint_leads_to_another(plan: Plan, word: Word, longer: Plan) {
+  require plan.best_word() returns _ and plan.best_word() == word
+  require identical(longer.sitting, plan.sitting) and longer.chain == plan.chain + [word]
+  claim longer.would_carry()
+  claim longer.reaches_goal() or (longer.best_word() is not none and longer.can_grow())
+
+  prove every rest: List<Word> {
+    if plan.is_best_way_on(rest) and rest.get(1) == word { longer.can_win_by(rest[1..]) }
+  } by {
+    the_rest_is_a_way_on(plan, rest, longer)
+  }
+
+  prove any rest: List<Word> { longer.can_win_by(rest) }
+
+  next = longer.best_word() else return
+  prove longer.can_add(next)
+}
+
+// A plan that would carry all the way to the goal wins when it's put. Its first vote either wins,
+// or lets it go on with the rest, which is a plan of the same kind.
+pub proof fn a_sound_plan_wins(plan: Plan, later: Sitting) {
+  require plan.chain.size > 0 and plan.would_carry() and plan.reaches_goal()
+  require identical(later.session, plan.sitting.session)
+  require later.motions
+    == plan.sitting.motions + [Motion { law: plan.sitting.law(), word: plan.chain[0] }]
+  claim if plan.chain.size == 1 { later.outcome() == :won }
+  claim if plan.chain.size > 1 and plan.after_motion(later) returns rest {
+    rest.chain == plan.chain[1..]
+      and rest.would_carry()
+      and rest.reaches_goal()
+      and rest.goes_on_after(Motion { law: plan.sitting.law(), word: plan.chain[0] })
+  }
+
+  carrying_leaves_the_rest(plan, later)
+  prove is_winning_chain(later.session.house, plan.chain, later.law(), later.session.goal)
+  prove later.was_winnable_at(later.motions.size)
 }
 
 // Whether the plan is the beginning of `whole`, which is a shortest win from the law.

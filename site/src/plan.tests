@@ -53,9 +53,9 @@ fn advice(number: docket.Number, wanted: Str) -> Word? {
   plan.best_word()
 }
 
-test "advice goes on from the plan's last word, even if an earlier step would be defeated" {
+test "advice goes on from the plan's last word, unless an earlier step would be defeated" {
   expect advice(1, "CORK COOK") == "COOP"
-  expect not docket.session_for(1).house.carries("WORK", "PORK") and advice(1, "PORK") == "FORK"
+  expect not docket.session_for(1).house.carries("WORK", "PORK") and advice(1, "PORK") is none
 }
 
 test "there's no advice at the goal, or in a dead end" {
@@ -67,10 +67,11 @@ test "advice counts the motions that the plan leaves" {
   expect planned("LOAD", proposals: "HEAD HEAD HEAD").best_word() is none
 }
 
-// The shortest ways go back to CORD from LORD, to LEAD from DEAD, and by VOTE to DOTE from TOTE.
+// Each planned step would carry. The shortest ways go back to CORD from LORD, to MILK from MILL,
+// and by VOTE to DOTE from TOTE.
 test "advice never leads back through the law or a planned word" {
-  expect advice(4, "CORD LORD") == "LARD"
-  expect advice(2, "DEAD") is none
+  expect advice(4, "CORD WORD LORD") == "LARD"
+  expect advice(3, "MILE MILL") is none
   expect advice(5, "DATE DOTE TOTE") is none
 }
 
@@ -81,18 +82,21 @@ test "advice alone plans the session's own chain" {
   expect plan.chain == session.chain[1..]
 }
 
-// Tries `plan`, and every plan that's up to `depth` words longer.
+// Tries `plan` and every longer one that has up to `depth` more words, not counting those for which
+// the whole plan would still carry.
 fn expect_the_same_advice(plan: Plan, plain: Model, depth: Int) {
   best = plain.best_words_to_plan()
   expect if plan.best_word() is some(word) { best.has(word) } else { best.is_empty() }
+  expect plan.first_defeat() == plain.first_loser()
   if depth == 0 { return }
   for word in plain.plannable() {
     longer = Model { ..plain, plan: plain.plan + [word] }
-    expect_the_same_advice(Plan(plan.sitting, longer.plan), longer, depth - 1)
+    left = if longer.first_loser() is none { depth } else { depth - 1 }
+    expect_the_same_advice(Plan(plan.sitting, longer.plan), longer, left)
   }
 }
 
-test "advice agrees with a plain model, for every short plan" {
+test "advice agrees with a plain model, for every plan that would carry and many that wouldn't" {
   set_time_limit(120s)
   (number, proposals) = each((2, ""), (2, "DEAD LOAD"), (3, ""), (4, "CORD"))
   bill = docket.Bill.all[number - 1]

@@ -9,7 +9,7 @@ pub type Scene =
   | polled(Motion)  // The direct jump has been tried, in a straw poll that binds nobody.
   | planning
   | weighed(Motion)  // The player has chosen a step for the plan, and hasn't added it yet.
-  | stumped          // A hint has found no way on from the plan's last word.
+  | stumped          // A hint has found that the plan can't win, whatever is added.
 
 // The motion that's been chosen, but not yet counted.
 pub fn Scene.draft(self) -> Motion? {

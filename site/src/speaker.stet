@@ -38,6 +38,10 @@ pub fn ruling(plan: Plan, scene: Scene, is_putting: Bool) -> Ruling {
       headline: "Plan {step.word} after {step.law}?",
       detail: how_to_count(step),
     }
+    :stumped if plan.first_defeat() is some(word) => Ruling {
+      headline: "{word} would be defeated.",
+      detail: "Strike it, by pressing the word before it in the plan.",
+    }
     :stumped => Ruling {
       headline: "This plan can’t win by going on from {plan.last_word()}.",
       detail: if sitting.best_word() is none {
