@@ -25,6 +25,15 @@ pub fn Screen.shows(self, target: Str, covers: Str) -> Bool {
   })
 }
 
+pub fn Screen.shows_banners(self) -> Bool {
+  @tab.count(css(".flag")) == 9 and @shows(css(".flag"), ".masthead, .pinned, .speaker")
+}
+
+// This is for anything that passes behind the field, the buttons under it and the Speaker.
+pub fn Screen.shows_paper(self, target: Str) -> Bool {
+  @shows(target, ".tapestry, .tools, .speaker")
+}
+
 pub fn Screen.shows_plan_button(self) -> Bool { @shows("Plan", ".tapestry, .speaker") }
 
 // The part of `target` that's on the screen and clear of `covers`, which lie right across it. It

@@ -1,13 +1,13 @@
 // Tests of what each press leaves in sight.
 import json
 import random
-import test_tabs { css }
+import test_tabs { css, wait }
 import ./docket
 import ./plan { Plan }
 import ./progress { Progress }
 import ./screen { Screen, open_screen }
 import ./sitting { Sitting }
-import ./steps { add, is_planning, work_to_play }
+import ./steps { add, is_planning, text_of, work_to_play }
 import ./words
 
 with test_tabs
@@ -48,6 +48,23 @@ test "switching planning off leaves Plan in sight after words have been added" {
   add(phone.tab, "CORK COOK")
   _ = phone.press("Plan")
   expect not is_planning(phone.tab) and phone.shows_plan_button()
+}
+
+fn Screen.press_twice(self, word: Str) {
+  expect @shows_paper(word)
+  @tap(@press(word))
+}
+
+test "a vote on a tablet leaves the banners and the count in sight" {
+  (width, height) = each((768, 1024), (820, 1180))
+  tablet = open_screen(width, height, 5)
+  tablet.press_twice("DATE")
+  wait(1s)
+  expect tablet.shows_banners() and tablet.shows(css(".side"), ".speaker")
+  expect text_of(tablet.tab, ".side") == "NOES 4 AYES 5"
+  tablet.press_twice("DOTE")
+  wait(1s)
+  expect tablet.shows_banners() and steps.law(tablet.tab) == "DOTE"
 }
 
 // These have each layout, both tall and short.
