@@ -114,3 +114,50 @@ test "wherever Plan is pressed, it's then in sight, and nothing at that spot can
     presses += 1
   }
 }
+
+// The part of the field that's in sight, from and to so many pixels below its top.
+fn Screen.field_in_sight(self) -> (F64, F64) {
+  top = @tab.bounding_box(css(".tapestry")).y
+  part = @part_shown(css(".tapestry"), ".speaker")
+  (part.y - top, part.y + part.height - top)
+}
+
+// Presses `target` by a key, which works wherever the page is scrolled, and watches its votes.
+fn Screen.expect_a_steady_field(self, target: Str, votes: Int, edit rng: random.Rng) {
+  @tab.focus(target)
+  @scroll_to(F64(rng.choice([0, rng.below(500), 2000]) else 0))
+  (from, to) = @field_in_sight()
+  @tab.press("enter")
+  for _ in 0..votes * 3 {
+    wait(900ms)
+    (now_from, now_to) = @field_in_sight()
+
+    // The browser scrolls by whole pixels.
+    expect from == to or (now_from <= from + 1.0 and now_to >= to - 1.0)
+  }
+}
+
+// GATE is defeated, and the rest carry.
+test "however a vote is called and ends, the part of the field that was in sight still is" {
+  set_time_limit(180s)
+  (width, height) = each(windows)
+  window = open_screen(width, height, 5)
+  var rng = random.new(width + height)
+  for planned in ["DOTE DOVE", "DOTE DOVE LOVE"] {
+    window.expect_a_steady_field("Why not just ask for LOVE?", 1, edit rng)
+    for word in ["GATE", "DATE"] {
+      window.tab.click(word)
+      window.expect_a_steady_field(
+        if rng.chance(0.5) { word } else { "Call the vote" },
+        1,
+        edit rng,
+      )
+    }
+
+    window.tab.click("Plan")
+    add(window.tab, planned)
+    window.expect_a_steady_field("Put the plan", planned.words().list().size, edit rng)
+    expect planned.ends_with(steps.law(window.tab))
+    window.tab.click("Start again")
+  }
+}
