@@ -50,6 +50,9 @@ It's written in Stet, whose pages are experimental, and it has been tried only i
 - At 390 by 700, a fresh session shows all nine banners, with their points in type of at least 9
   pixels, and two whole rows of words, without scrolling. After a press on Plan, all nine banners and
   at least one whole row of words are in sight, without the player having to scroll.
+- In any window, whatever part of the field is in sight when a vote is called stays in sight after
+  it, unless the player scrolls. That includes a plan's votes and the straw poll. It comes before
+  showing what has the focus, so in a very short window the player may have to scroll to Stop.
 - An address whose session isn't a number from 1 to 99,999,999 opens No. 1, and says that there's no
   such session. That includes an empty one, but not an address with no session in it.
 - A number always gives the same session, since that's all that an address or a save has. Changing

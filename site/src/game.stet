@@ -190,7 +190,9 @@ pub helper game(number: docket.Number) {
   fn divide(motion: Motion) {
     @business = :dividing(motion)
     herald.sound(:hoofbeats)
+    sight.hold_field()
     await sleep(field.division_time)
+    sight.hold_field()
   }
 
   fn call_after(motion: Motion) -> herald.Call {

@@ -8,6 +8,9 @@ const pinned_speaker = "(max-width: 940px)"
 // In these it also pins the field to the top, so a scroll keeps the banners in sight.
 const pinned_field = "(max-width: 500px) and (min-height: 620px)"
 
+// In these the whole field stays in sight beside the papers.
+const field_alongside = "(min-width: 941px) and (min-height: 582px)"
+
 // This leaves room for the ring round a focused button.
 const clearance = 4.0
 
@@ -17,6 +20,20 @@ pub action show_plan_button() {
 
   await next_draw()
   show(".tools button", below: [".tapestry"])
+}
+
+// Keeps the field where it is through the changes that are about to be drawn, in any window where
+// they could take some of it out of sight.
+pub action hold_field() {
+  restart if running
+
+  if Window.matches_media(pinned_field) or Window.matches_media(field_alongside) { return }
+  (scrolled, top) = (window.scroll_y, box_of(".tapestry").y)
+  await next_draw()
+
+  // The browser scrolls to whatever gets the focus, and the page's end can push the field up.
+  window.scroll_to(top: scrolled)
+  window.scroll_by(top: box_of(".tapestry").y - top)
 }
 
 // On a phone, the slate pushes the words down behind the Speaker as it appears and as it grows.

@@ -161,3 +161,15 @@ test "however a vote is called and ends, the part of the field that was in sight
     window.tab.click("Start again")
   }
 }
+
+// HAVE has fewer amendments than HATE.
+test "a page that gets shorter doesn't push the field out of a short, wide window" {
+  window = open_screen(1280, 420, 5)
+  window.tab.click("HAVE")
+  window.scroll_to(300.0)
+  before = window.field_in_sight()
+  window.tab.press("enter")
+  wait(2s)
+  expect steps.law(window.tab) == "HAVE" and window.scrolled() < 300.0
+  expect (window.field_in_sight().0 - before.0).abs() < 1.0
+}
