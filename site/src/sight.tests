@@ -67,6 +67,23 @@ test "a vote on a tablet leaves the banners and the count in sight" {
   expect tablet.shows_banners() and steps.law(tablet.tab) == "DOTE"
 }
 
+test "on a short phone, pressing Plan and adding a word each leave the banners and a row in sight" {
+  (width, height) = each((375, 553), (360, 619), (320, 568))
+  phone = open_screen(width, height, 1)
+  _ = phone.press("Plan")
+  expect phone.shows_banners() and ["CORK", "WORD"].all(word => phone.shows_paper(word))
+  phone.press_twice("CORK")
+  expect phone.shows_banners() and ["FORK", "COOK", "CORD"].all(word => phone.shows_paper(word))
+}
+
+test "adding a word leaves the plan in sight too, where there's room for it" {
+  phone = open_screen(390, 700, 1)
+  _ = phone.press("Plan")
+  phone.press_twice("CORK")
+  expect phone.shows_banners() and ["FORK", "COOK", "CORD"].all(word => phone.shows_paper(word))
+  expect text_of(phone.tab, ".slate li") == "WORK CORK" and phone.shows_paper(css(".slate li"))
+}
+
 // These have each layout, both tall and short.
 const windows: List<(Int, Int)> = [
   (320, 568), (360, 640), (375, 500), (390, 700), (430, 550), (500, 620), (600, 620), (768, 1024),
