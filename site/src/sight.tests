@@ -190,3 +190,55 @@ test "a page that gets shorter doesn't push the field out of a short, wide windo
   expect steps.law(window.tab) == "HAVE" and window.scrolled() < 300.0
   expect (window.field_in_sight().0 - before.0).abs() < 1.0
 }
+
+// Expects the banners and the first row of words, and that the page has moved from `before` only
+// as far as they need. Scrolling back up brings in the row's letters too.
+fn Screen.expect_room_to_plan(self, before: F64) {
+  row = css(".offer:first-of-type")
+  expect @shows_banners() and @shows_paper(row) and @shows_plan_button()
+
+  // This allows for a small gap, and for scrolling by whole pixels.
+  slack = 6.0
+  (words, tools) = (@tab.bounding_boxes(row)[0], @tab.bounding_box(css(".tools")))
+  moved = @scrolled() - before
+  if moved > 0.0 {
+    expect @tab.bounding_box(css(".speaker")).y - (words.y + words.height) < slack
+  }
+
+  // A page that has got shorter has to move back, and is then at its end.
+  whole = @tab.bounding_box(css(".page"))
+  if moved < 0.0 and whole.y + whole.height > F64(@height + 1) {
+    under_tools = tools.y + tools.height + slack
+    expect words.y + moved < under_tools and @tab.bounding_boxes(css(".tile"))[0].y < under_tools
+  }
+}
+
+// The phones are the corners of README.md's limits, and two between them. Session 6 has the tallest
+// slate, and 5 the longest lists of words.
+test "on any phone, Plan and each added word scroll just far enough to show a row of words" {
+  set_time_limit(180s)
+  (width, height) = each((320, 550), (430, 550), (375, 600), (500, 620), (390, 700), (320, 900))
+  session = each(5, 6)
+  phone = open_screen(width, height, session)
+  var rng = random.new(width + height + session)
+  for _ in 0..2 {
+    drawn = draw_plan(session, edit rng, (_, _) => true)
+    var so_far = Plan(drawn.sitting, drawn.chain[..rng.below(drawn.chain.size / 2 + 1)])
+    phone.start_with(session, so_far)
+    start = F64(rng.below(2) * 40)
+    phone.scroll_to(start)
+    _ = phone.press("Plan")
+    phone.expect_room_to_plan(start)
+    for word in drawn.chain[so_far.chain.size..] {
+      expect so_far.add(word)
+      if not so_far.can_grow() { break }
+      phone.tab.click(word)
+      phone.scroll_to(F64(rng.below(500)))
+      before = phone.scrolled()
+      _ = phone.press("Add to the plan")
+      phone.expect_room_to_plan(before)
+    }
+
+    phone.tab.click("Plan")
+  }
+}
