@@ -99,9 +99,11 @@ These details were left open, and this is what was decided.
 - Plan is wholly in sight after every press on it. Unless the player scrolls, pressing the same spot
   again never strikes a word. On a phone Plan may move, so the plan's words are indented past it.
 - A word that can't be added is still shown, but can't be pressed.
-- On a phone, pressing Plan scrolls just far enough to show a row of words, and so does adding a word
-  that doesn't finish the plan. While planning, Plan, Hint and the two buttons beside them stay under
-  the field, and the plan passes behind them.
+- On a phone, pressing Plan leaves all nine banners and the first row of words in sight, and scrolls
+  no further than that needs. So does adding a word that doesn't finish the plan.
+- For that, a phone is a window that's up to 430 pixels wide and at least 550 tall, or up to 500 wide
+  and at least 620 tall. The field stays at its top. While planning, Plan, Hint and the two buttons
+  beside them stay under the field, and the plan passes behind them.
 
 ### Hints
 

@@ -35,7 +35,7 @@ html { overflow-anchor: none }
   html:not(:has(.speaker:focus-within)) { scroll-padding-bottom: 140px }
 }
 
-@media (max-width: 500px) and (min-height: 620px) {
+@media (max-width: 500px) and (min-height: 620px), (max-width: 430px) and (min-height: 550px) {
   html { scroll-padding-top: 74vw }
   html:has(.tools.pinned) { scroll-padding-top: calc(74vw + 40px) }
 }

@@ -149,12 +149,11 @@ test "a phone's player can build a plan from hints without scrolling" {
   expect is_in_sight(tab, css(".slate button"), ".tapestry, .tools, .speaker")
 }
 
-test "after a word from far down the list is added, its letters and first row are in sight" {
+test "after a word from far down the list is added, the first row is in sight" {
   tab = open_on_a_phone("5", true)
   press_in_place(tab, "Plan")
   add(tab, "RATE")
   expect_room_to_plan(tab)
-  expect is_in_sight(tab, css(".tile"), ".tapestry, .tools, .speaker")
 }
 
 test "the plan comes into sight on a phone when a hint finds no way on" {
@@ -208,7 +207,16 @@ fn hidden_stops(tab: BrowserTab, height: Int) -> List<Text> {
 // choose from, as there are for HATE, and after a win.
 test "whichever button has the focus is in sight" {
   set_time_limit(120s)
-  (width, height) = each((320, 640), (500, 620), (375, 553), (844, 390), (956, 400), (1280, 640))
+  (width, height) = each(
+    (320, 640),
+    (500, 620),
+    (375, 553),
+    (430, 550),
+    (375, 500),
+    (844, 390),
+    (956, 400),
+    (1280, 640),
+  )
   tab = open_tab("/?session=5")
   tab.resize(width, height)
   expect hidden_stops(tab, height) == []
@@ -218,7 +226,7 @@ test "whichever button has the focus is in sight" {
 
 test "whichever button has the focus is in sight while planning" {
   set_time_limit(120s)
-  (width, height) = each((320, 640), (500, 620), (844, 390))
+  (width, height) = each((320, 640), (500, 620), (430, 550), (844, 390))
   tab = open_and_plan(5, "GATE DATE")
   tab.resize(width, height)
   expect hidden_stops(tab, height) == []

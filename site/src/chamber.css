@@ -48,7 +48,7 @@
   .speaker .primary { width: 5.25rem; padding: 2px 4px; font-size: 0.95rem; line-height: 1.1; white-space: normal }
 }
 
-@media (max-width: 500px) and (min-height: 620px) {
+@media (max-width: 500px) and (min-height: 620px), (max-width: 430px) and (min-height: 550px) {
   .tapestry { position: sticky; top: 0; z-index: 1 }
 
   /* Planning scrolls down to the words, and Plan and Hint stay in reach under the field. */

@@ -44,7 +44,6 @@ p { margin: 0 }
 @keyframes turn-over { from { transform: perspective(300px) rotateX(90deg) } }
 
 .loathers, .no-offers, .legend { color: var(--faded); font-size: 0.9rem; text-align: center }
-.loathers { scroll-margin-top: 72px }
 .no-offers { padding-top: 6px; font-style: italic }
 
 .offer {

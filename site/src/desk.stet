@@ -93,8 +93,7 @@ view Offers(
 ) {
   live house = plan.sitting.session.house
 
-  // The page's scroll padding leaves room for a row of words between this and the Speaker.
-  <p id="loathers-{place}" class="loathers">"loathed by {@house.loathers(base[place])}"</p>
+  <p class="loathers">"loathed by {@house.loathers(base[place])}"</p>
 
   offered = words.amendments_at(base, place)
 

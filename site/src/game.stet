@@ -75,6 +75,7 @@ pub helper game(number: docket.Number) {
     if @plan.is_full() or @plan.reaches_goal() {
       // On a phone, this brings a finished plan and its button back into sight.
       Window.focus("slate")
+      sight.show_plan(above_all: :put_button)
     } else {
       Window.focus("desk")
       sight.show_first_row()
@@ -158,7 +159,7 @@ pub helper game(number: docket.Number) {
       @business = :stumped
 
       // The Speaker will send the player back to the plan, which a phone may have scrolled past.
-      Window.scroll_into_view("slate")
+      sight.show_plan(above_all: :planned_words)
     }
 
     @saved.change(it => it.take_hint())

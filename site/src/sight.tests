@@ -192,7 +192,7 @@ test "a page that gets shorter doesn't push the field out of a short, wide windo
 }
 
 // Expects the banners and the first row of words, and that the page has moved from `before` only
-// as far as they need. Scrolling back up brings in the row's letters too.
+// as far as they need.
 fn Screen.expect_room_to_plan(self, before: F64) {
   row = css(".offer:first-of-type")
   expect @shows_banners() and @shows_paper(row) and @shows_plan_button()
@@ -208,8 +208,7 @@ fn Screen.expect_room_to_plan(self, before: F64) {
   // A page that has got shorter has to move back, and is then at its end.
   whole = @tab.bounding_box(css(".page"))
   if moved < 0.0 and whole.y + whole.height > F64(@height + 1) {
-    under_tools = tools.y + tools.height + slack
-    expect words.y + moved < under_tools and @tab.bounding_boxes(css(".tile"))[0].y < under_tools
+    expect words.y - (tools.y + tools.height) < slack
   }
 }
 
@@ -241,4 +240,15 @@ test "on any phone, Plan and each added word scroll just far enough to show a ro
 
     phone.tab.click("Plan")
   }
+}
+
+test "there's no plan or word to show if another tab has won, and this one hasn't heard yet" {
+  (width, height) = each((390, 700), (1280, 640))
+  window = open_screen(width, height, 2)
+  window.tab.click("Plan")
+  add(window.tab, "DEAD")
+  window.tab.click("HEAD")
+  window.tab.store(:local, "session-2", `{"proposals":["LOAD","GOAD","GOLD"]}`, is_heard: false)
+  window.tab.click(each("Hint", "Add to the plan"))
+  expect steps.law(window.tab) == "GOLD" and window.tab.count(css(".slate, .offer")) == 0
 }
