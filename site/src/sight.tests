@@ -84,6 +84,18 @@ test "adding a word leaves the plan in sight too, where there's room for it" {
   expect text_of(phone.tab, ".slate li") == "WORK CORK" and phone.shows_paper(css(".slate li"))
 }
 
+test "the plan comes into sight on a phone at a dead end, and when a hint names a step" {
+  (width, height) = each((390, 700), (320, 550), (430, 550), (844, 390))
+  phone = open_screen(width, height, 5)
+  phone.tab.click("Plan")
+  add(phone.tab, "DATE DATA")
+  expect phone.shows_paper(css(if height < 700 { ".slate button" } else { ".slate" }))
+  phone.tab.click("Start again")
+  add(phone.tab, "HAZE")
+  phone.tab.click("Hint")
+  expect phone.shows_paper(css(if height < 700 { ".slate button" } else { ".slate" }))
+}
+
 // These have each layout, both tall and short.
 const windows: List<(Int, Int)> = [
   (320, 568), (360, 640), (375, 500), (390, 700), (430, 550), (500, 620), (600, 620), (768, 1024),

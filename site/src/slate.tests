@@ -1,6 +1,6 @@
 import test_tabs { BrowserTab, css, open_tab, wait }
 import ./steps {
-  add, allowance, detail, headline, is_planning, law, offers, open_and_plan, plan, put,
+  add, allowance, detail, headline, is_planning, law, offers, open_and_plan, plan, put, put_plan,
   strike_after, text_of,
 }
 
@@ -119,6 +119,20 @@ test "nothing tells a good step from a bad one, as it's weighed or once it's add
   }
 
   expect weighed.size == 1 and added.size == 1
+}
+
+test "at a dead end the Speaker says to strike the last word, and that isn't help" {
+  tab = open_and_plan(5, "DATE DATA")
+  expect headline(tab) == "This is only a plan. The law still reads HATE."
+  expect detail(tab)
+    == "Nothing can follow DATA. Strike it, by pressing the word before it in the plan."
+  expect offers(tab) == "" and tab.is_disabled("Hint")
+  strike_after(tab, "DATE")
+  add(tab, "DOTE DOVE LOVE")
+  put_plan(tab)
+  expect text_of(tab, ".awards b") == "Enacted Swift Unaided"
+  expect detail(open_and_plan(1, "FORK FOLK YOLK"))
+    .starts_with("Nothing can follow YOLK. Strike it")
 }
 
 test "the riders leave their sides when planning begins" {
