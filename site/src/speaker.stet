@@ -3,6 +3,7 @@ import ./plan { Plan }
 import ./scene { Scene }
 import ./sitting { Motion, Sitting }
 import ./wording { tally }
+import ./words { Word }
 
 pub data Ruling { headline: Text, detail: Text }
 
@@ -60,6 +61,9 @@ fn how_to_count(motion: Motion) -> Text {
 }
 
 fn what_to_plan(plan: Plan) -> Text {
+  // The Speaker asks for a word just when there's one to choose.
+  claim result.starts_with("Choose a word") == any word: Word { plan.can_add(word) }
+
   if plan.reaches_goal() {
     return "Nothing can follow the goal. Put the plan to see how they vote."
   }
