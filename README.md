@@ -75,6 +75,9 @@ which carry and defeat the same motions as before.
 - While a game is undecided, Plan switches planning on and off. The page then offers the amendments
   of the plan's last word, and names the words that are one letter from the goal. A first press
   weighs a word, and a second adds it.
+- At a dead end, where the plan is unfinished but no word can be added, the Speaker says that nothing
+  can follow its last word, and to strike it. That isn't help. On a phone the plan comes into sight,
+  as it does when Hint names a step or finds no way on.
 - The plan stays on show when planning is off. Pressing one of its words strikes those after it, and
   pressing the law at its head strikes them all.
 - "Put the plan" switches planning off and calls the plan's votes in order, which leaves the same game
@@ -98,6 +101,8 @@ These details were left open, and this is what was decided.
   sides for that.
 - Plan is wholly in sight after every press on it. Unless the player scrolls, pressing the same spot
   again never strikes a word. On a phone Plan may move, so the plan's words are indented past it.
+- If nothing is planned and nothing can follow the law, there's no word to strike, so the Speaker
+  says again what to take back.
 - A word that can't be added is still shown, but can't be pressed.
 - On a phone, pressing Plan leaves all nine banners and the first row of words in sight, and scrolls
   no further than that needs. So does adding a word that doesn't finish the plan.
@@ -182,8 +187,9 @@ A *winning chain* is a run of amendments that all carry, and that ends at the go
   - Every plan is a chain of built-in words from the law, each one letter from the last, with none
     twice, and no longer than the motions left. It has no step that the minutes show as defeated, and
     nothing after the goal. A word can be added exactly when all of that stays true.
-  - Which words can be added gives no vote away. It depends only on the plan, the law, the goal, the
-    motions allotted and the minutes.
+  - Which words can be added gives no vote away, and nor does a dead end. Both depend only on the
+    plan, the law, the goal, the motions allotted and the minutes.
+  - The Speaker's advice on what to plan begins "Choose a word" exactly when one can be added.
   - Adding and striking words change nothing in a save but its plan. A motion, taking back and Start
     again change the plan as described under Planning.
 - **Putting a plan.** When its first vote carries, all the rest of it is left. It's allowed to go on

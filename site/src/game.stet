@@ -63,7 +63,7 @@ pub helper game(number: docket.Number) {
     @wants_to_plan = not @is_planning
     drop_business()
     sight.show_plan_button()
-    if @is_planning { sight.show_first_row() }
+    if @is_planning { sight.show_first_row(with_plan: @plan.is_at_dead_end()) }
   }
 
   pub fn add_to_plan() {
@@ -76,6 +76,9 @@ pub helper game(number: docket.Number) {
       // On a phone, this brings a finished plan and its button back into sight.
       Window.focus("slate")
       sight.show_plan(above_all: :put_button)
+    } else if @plan.is_at_dead_end() {
+      Window.focus("slate")
+      sight.show_plan(above_all: :planned_words)
     } else {
       Window.focus("desk")
       sight.show_first_row()
@@ -169,6 +172,7 @@ pub helper game(number: docket.Number) {
     drop_business()
     current = copy @session
     @saved.change(it => it.take_back(current))
+    if @is_planning and @plan.is_at_dead_end() { sight.show_plan(above_all: :planned_words) }
   }
 
   // Goes back to the latest point from which the goal could still be reached.

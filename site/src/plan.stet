@@ -81,6 +81,9 @@ pub fn Plan.can_grow(self) -> Bool {
   words.amendments(@last_word()).any(word => @can_add(word))
 }
 
+// Whether the plan is unfinished, though no word can be added.
+pub fn Plan.is_at_dead_end(self) -> Bool { not (@reaches_goal() or @is_full() or @can_grow()) }
+
 // Returns false if the word can't be added.
 pub fn Plan.add(edit self, word: Word) -> Bool {
   claim result == (old self).can_add(word)
@@ -279,7 +282,7 @@ pub proof fn adding_gives_no_vote_away(plan: Plan, other: Plan, word: Word) {
   require plan.sitting.session.goal == other.sitting.session.goal
   require plan.sitting.session.allotted == other.sitting.session.allotted
   claim plan.can_add(word) == other.can_add(word)
-  claim plan.can_grow() == other.can_grow()
+  claim plan.can_grow() == other.can_grow() and plan.is_at_dead_end() == other.is_at_dead_end()
 
   prove every next: Word { plan.can_add(next) == other.can_add(next) }
 }

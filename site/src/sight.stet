@@ -42,12 +42,13 @@ pub action show_plan(above_all: Part) {
 }
 
 // On a phone, the slate pushes the words down behind the Speaker as it appears and as it grows.
-pub action show_first_row() {
+pub action show_first_row(with_plan: Bool = false) {
   restart if running
 
   if not Window.matches_media(pinned_field) { return }
   await draw_without_scrolling()
   show(:first_row)
+  if with_plan { show(:planned_words) }
 }
 
 // Keeps the field where it is through the changes that are about to be drawn, in any window where

@@ -96,6 +96,25 @@ test "the plan comes into sight on a phone at a dead end, and when a hint names 
   expect phone.shows_paper(css(if height < 700 { ".slate button" } else { ".slate" }))
 }
 
+test "a dead end comes into sight when Plan or Take back leads to it" {
+  phone = open_screen(375, 553, 5)
+  phone.tab.store(:local, "session-5", `{"planned":["DATE","DATA"]}`)
+  _ = phone.press("Plan")
+  expect phone.shows_paper(css(".slate li")) and phone.shows_plan_button()
+
+  // DATE is the only amendment of DATA, and a plan that's full has no dead end.
+  phone.tab.store(
+    :local,
+    "session-5",
+    `{"proposals":["GATE","FATE","HALE","HAZE","HATS"],"planned":["DATE","DATA"]}`,
+  )
+  phone.scroll_to(2000.0)
+  expect steps.detail(phone.tab).starts_with("The plan takes every motion")
+  _ = phone.press("Take back")
+  expect steps.detail(phone.tab).starts_with("Nothing can follow DATA.")
+  expect phone.shows_paper(css(".slate li"))
+}
+
 // These have each layout, both tall and short.
 const windows: List<(Int, Int)> = [
   (320, 568), (360, 640), (375, 500), (390, 700), (430, 550), (500, 620), (600, 620), (768, 1024),

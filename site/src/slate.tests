@@ -135,6 +135,16 @@ test "at a dead end the Speaker says to strike the last word, and that isn't hel
     .starts_with("Nothing can follow YOLK. Strike it")
 }
 
+// DELL is the only amendment of DELI.
+test "if it's the law that nothing can follow, the Speaker says what to take back" {
+  tab = open_tab("/?session=7")
+  put(tab, "DEAD DEAL DELL DELI DELL")
+  said = detail(tab)
+  expect said.starts_with("TAIL is now out of reach. Take back")
+  tab.click("Plan")
+  expect detail(tab) == "Nothing can follow DELI. {said}"
+}
+
 test "the riders leave their sides when planning begins" {
   tab = open_tab("/")
   put(tab, "CORK")

@@ -5,6 +5,8 @@ import ./sitting { Motion, Sitting }
 import ./wording { tally }
 import ./words { Word }
 
+const how_to_strike = "Strike it, by pressing the word before it in the plan."
+
 pub data Ruling { headline: Text, detail: Text }
 
 pub fn ruling(plan: Plan, scene: Scene, is_putting: Bool) -> Ruling {
@@ -41,7 +43,7 @@ pub fn ruling(plan: Plan, scene: Scene, is_putting: Bool) -> Ruling {
     }
     :stumped if plan.first_defeat() is some(word) => Ruling {
       headline: "{word} would be defeated.",
-      detail: "Strike it, by pressing the word before it in the plan.",
+      detail: how_to_strike,
     }
     :stumped => Ruling {
       headline: "This plan can’t win by going on from {plan.last_word()}.",
@@ -70,6 +72,12 @@ fn what_to_plan(plan: Plan) -> Text {
 
   if plan.is_full() {
     return "The plan takes every motion that’s left, so nothing more can be added."
+  }
+
+  if plan.is_at_dead_end() {
+    // With nothing planned, it's the law that has had each of its amendments defeated.
+    way_out = if plan.chain.is_empty() { outlook(plan.sitting) } else { how_to_strike }
+    return "Nothing can follow {plan.last_word()}. {way_out}"
   }
 
   "Choose a word to follow {plan.last_word()}. Planning calls no vote and uses no motion."
