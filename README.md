@@ -135,6 +135,17 @@ These details were left open, and this is what was decided.
 - Hint can't be pressed when no word can be added, as when the plan takes every motion. With an empty
   plan, it can be pressed just when it could with planning off.
 
+## Limits
+
+- The lists of refused banners are fixed, so a word that isn't on them may turn up on a banner.
+- A save that can't be read opens as a fresh session.
+- A phone held sideways doesn't show words and banners together.
+- The warning that storage is full or blocked may cover the Speaker until it's dismissed.
+- A wide fallback font crowds a phone's banners.
+- Planning keeps the banners and a row of words in sight only in windows down to 550 pixels tall that
+  are up to 430 wide, or down to 620 tall and up to 500 wide. The shortest of those may not have room
+  for all of a long plan.
+
 ## What's proved
 
 The proofs are about the game's rules, and not the page. That each button uses the right rule, and
@@ -221,6 +232,10 @@ A *winning chain* is a run of amendments that all carry, and that ends at the go
 - That pressing Hint while planning only weighs its word or names a step, and leaves planning on.
 - That a phone's first screen has the banners and two rows of words, and one row after a press on
   Plan, with and without a touch screen.
+- That Plan stays in sight with no planned word under the finger, and that a vote leaves the field in
+  sight, at twelve sizes of window. That planning scrolls no further than it needs, at six. These
+  tests draw their scroll positions, and the same ones on each run.
+- That the plan comes into sight at a dead end, and when Hint names a step.
 - That the focused button is in sight, and that nothing covers the Speaker, at a few sizes of window.
 - That nothing is cut off or scrolls sideways, at fourteen widths from 320 pixels up.
 - All that the page shows and does: that each button reaches the right rule, that a hint is recorded
@@ -239,6 +254,7 @@ It's all in site/src.
 | progress, scene, game | What's saved, and the state of play |
 | speaker, wording, herald | What's said and heard |
 | field, formation, cast, horse, banner, scenery | The tapestry |
+| sight | What's scrolled into sight, and when the page holds still |
 | app, chamber, desk, slate, minutes, reckoning, seals, order_paper, guide, scroll | The rest of the page |
 
 The page uses Stet's look, icons, dialog and data table. It leaves out the combobox, because the
