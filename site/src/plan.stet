@@ -311,11 +311,6 @@ pub proof fn a_hint_leads_to_another(plan: Plan, word: Word, longer: Plan) {
   } by {
     the_rest_is_a_way_on(plan, rest, longer)
   }
-
-  prove any rest: List<Word> { longer.can_win_by(rest) }
-
-  next = longer.best_word() else return
-  prove longer.can_add(next)
 }
 
 // A plan that would carry all the way to the goal wins when it's put. Its first vote either wins,
