@@ -12,15 +12,15 @@ import ./words
 
 with test_tabs
 
-fn reload_with_plan(planned: Str) -> Screen {
-  phone = open_screen(390, 700, 1)
-  phone.tab.click("Plan")
-  add(phone.tab, planned)
-  phone.tab.reload()
+fn reload_with_plan(planned: Str, width: Int = 390, height: Int = 700) -> Screen {
+  window = open_screen(width, height, 1)
+  window.tab.click("Plan")
+  add(window.tab, planned)
+  window.tab.reload()
 
   // The browser goes back to where the page was scrolled.
-  phone.scroll_to(0.0)
-  phone
+  window.scroll_to(0.0)
+  window
 }
 
 test "pressing the spot where Plan was doesn't strike the plan" {
@@ -48,6 +48,53 @@ test "switching planning off leaves Plan in sight after words have been added" {
   add(phone.tab, "CORK COOK")
   _ = phone.press("Plan")
   expect not is_planning(phone.tab) and phone.shows_plan_button()
+}
+
+// All but the last of these would carry.
+const ends_in_defeat = "CORK COOK COOP CLOP PLOP PLOT"
+
+test "a hint that names a step shows the plan, and a second press there strikes nothing" {
+  (width, height, top) = each((683, 640, 130.0), (900, 700, 70.0))
+  window = reload_with_plan(ends_in_defeat, width, height)
+  window.scroll_to(top)
+  _ = window.press("Plan")
+  spot = window.press("Hint")
+  expect steps.headline(window.tab) == "PLOT would be defeated."
+  expect window.shows_paper(css(".slate"))
+  window.tap(spot)
+  expect steps.plan(window.tab) == ends_in_defeat
+  window.tab.reload()
+  expect steps.plan(window.tab) == ends_in_defeat
+}
+
+test "a second press on Hint strikes nothing from the top of a small phone's page" {
+  phone = reload_with_plan(ends_in_defeat, 320, 568)
+  _ = phone.press("Plan")
+  phone.scroll_to(0.0)
+  phone.tap(phone.press("Hint"))
+  expect steps.plan(phone.tab) == ends_in_defeat
+}
+
+test "a second press on Hint strikes nothing when it finds no way on, on a phone held sideways" {
+  phone = reload_with_plan("CORK COOK COOP CLOP CLIP", 844, 390)
+  phone.scroll_to(380.0)
+  _ = phone.press("Plan")
+  spot = phone.press("Hint")
+  expect steps.headline(phone.tab) == "This plan can’t win by going on from CLIP."
+  expect phone.shows_paper(css(".slate"))
+  phone.tap(spot)
+  expect steps.plan(phone.tab) == "CORK COOK COOP CLOP CLIP"
+}
+
+test "after a hint, a press that's meant for a planned word still strikes those after it" {
+  phone = reload_with_plan(ends_in_defeat)
+  _ = phone.press("Plan")
+  _ = phone.press("Hint")
+  expect phone.shows_paper(css(".slate li"))
+  _ = phone.press(css(".slate .step", text: "PLOP"))
+  expect steps.plan(phone.tab) == "CORK COOK COOP CLOP PLOP"
+  _ = phone.press("Hint")
+  expect steps.chosen(phone.tab) == "PLOY"
 }
 
 fn Screen.press_twice(self, word: Str) {
