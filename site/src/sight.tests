@@ -1,7 +1,7 @@
 // Tests of what each press leaves in sight.
 import json
 import random
-import test_tabs { css, wait }
+import test_tabs { BoundingBox, css, wait }
 import ./docket
 import ./plan { Plan }
 import ./progress { Progress }
@@ -204,6 +204,86 @@ test "wherever Plan is pressed, it's then in sight, and nothing at that spot can
     expect is_planning(window.tab) != was_planning and window.shows_plan_button()
     for box in window.tab.bounding_boxes(css(".slate button, .tools button:nth-child(n+3)")) {
       expect not box.overlaps(spot)
+    }
+
+    presses += 1
+  }
+}
+
+// Chromium gives a tap to a button that's up to this many pixels away.
+const reach = 16.0
+
+// Expects a second press anywhere in `spot` to find the row of buttons still there, or else to be
+// out of reach of the slate's.
+fn Screen.expect_a_safe_spot(self, spot: BoundingBox) {
+  tools = @tab.bounding_box(css(".tools"))
+  if spot.y + spot.height <= tools.y + tools.height { return }
+
+  // The browser scrolls by whole pixels.
+  margin = reach - 1.0
+  near = BoundingBox {
+    x: spot.x - margin,
+    y: spot.y - margin,
+    width: spot.width + 2.0 * margin,
+    height: spot.height + 2.0 * margin,
+  }
+
+  for box in @tab.bounding_boxes(css(".slate button")) { expect not box.overlaps(near) }
+}
+
+// Whether `target` would fit in sight, out of reach of `spot`, either above it or below it.
+fn Screen.has_room_for(self, target: Str, spot: BoundingBox) -> Bool {
+  (field, speaker) = (@tab.bounding_box(css(".tapestry")), @tab.bounding_box(css(".speaker")))
+  is_phone = (@width <= 500 and @height >= 620) or (@width <= 430 and @height >= 550)
+  top = if is_phone { field.height + @tab.bounding_box(css(".tools")).height } else { 0.0 }
+  bottom = if @width <= 940 { speaker.y } else { F64(@height) }
+  room = max(spot.y - top, bottom - spot.y - spot.height)
+
+  // This allows for a small gap.
+  @tab.bounding_box(target).height + reach + 6.0 <= room
+}
+
+// Draws a game of session 1 that has had one vote. Its plan is often at a dead end once that's
+// taken back. WORN is defeated.
+fn draw_game(edit rng: random.Rng) -> Progress {
+  loop {
+    drawn = draw_plan(1, edit rng, (_, word) => word != "WORN")
+    if not (drawn.is_at_dead_end() or rng.chance(0.05)) { continue }
+    if drawn.chain.first() == "CORK" {
+      return Progress { proposals: ["CORK"], planned: drawn.chain[1..].map(word => Text(word)) }
+    }
+
+    return Progress { proposals: ["WORN"], planned: drawn.chain }
+  }
+}
+
+test "wherever Hint or Take back is pressed, the plan keeps clear of that spot, and shows if it can" {
+  set_time_limit(180s)
+  (width, height) = each(windows + [(683, 640), (568, 320), (1000, 220)])
+  window = open_screen(width, height, 1)
+  var rng = random.new(width + height), presses = 0
+  window.tab.click("Plan")
+  while presses < 10 {
+    window.tab.store(:local, "session-1", json.encode(draw_game(edit rng)))
+    button = rng.choice(["Hint", "Take back"]) else "Hint"
+    if window.tab.is_disabled(button) { continue }
+
+    // The last two presses are made with planning off.
+    if presses == 8 and is_planning(window.tab) { window.tab.click("Plan") }
+
+    // This puts the button at any height in the window that it can be scrolled to.
+    window.scroll_to(0.0)
+    window.scroll_to(window.tab.bounding_box(button).y - F64(rng.between(-40, height - 90)))
+    spot = window.part_shown(button, ".tapestry, .speaker")
+    if spot.height < 4.0 { continue }
+    window.tap(spot)
+    window.expect_a_safe_spot(spot)
+
+    said = text_of(window.tab, ".speaker p")
+    if ["would be defeated", "can’t win", "Nothing can follow"].any(cue => said.contains(cue)) {
+      // "Put the plan" can be in line with Take back, and then it needs room too.
+      needed = css(if button == "Hint" { ".slate ol" } else { ".slate" })
+      if window.has_room_for(needed, spot) { expect window.shows_paper(css(".slate li")) }
     }
 
     presses += 1
