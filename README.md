@@ -101,6 +101,10 @@ These details were left open, and this is what was decided.
   sides for that.
 - Plan is wholly in sight after every press on it. Unless the player scrolls, pressing the same spot
   again never strikes a word. On a phone Plan may move, so the plan's words are indented past it.
+- In any window, pressing Hint or Take back never brings a word of the plan, the law at its head or
+  "Put the plan" to the spot that was pressed. Where showing the plan would do that, the page scrolls
+  a little less or a little more, so that they're below the spot or above it. The spot is the whole
+  button and 16 pixels round it, since a browser gives a tap to a button that near.
 - If nothing is planned and nothing can follow the law, there's no word to strike, so the Speaker
   says again what to take back.
 - A word that can't be added is still shown, but can't be pressed.
@@ -145,6 +149,10 @@ These details were left open, and this is what was decided.
 - Planning keeps the banners and a row of words in sight only in windows down to 550 pixels tall that
   are up to 430 wide, or down to 620 tall and up to 500 wide. The shortest of those may not have room
   for all of a long plan.
+- Keeping the spot of Hint or Take back safe comes before showing the plan. If the plan's words fit
+  neither above that spot nor below it, they stay below it, and the player has to scroll to the last
+  of them. For Take back, "Put the plan" may have to fit too. That happens on a phone under about 640
+  pixels tall whose page is scrolled to near its top, and with a long plan in any very small window.
 
 ## What's proved
 
@@ -235,6 +243,8 @@ A *winning chain* is a run of amendments that all carry, and that ends at the go
 - That Plan stays in sight with no planned word under the finger, and that a vote leaves the field in
   sight, at twelve sizes of window. That planning scrolls no further than it needs, at six. These
   tests draw their scroll positions, and the same ones on each run.
+- That Hint and Take back keep the plan clear of their spot, and show its words where there's room, at
+  fifteen sizes of window, with games and scroll positions that are drawn in the same way.
 - That the plan comes into sight at a dead end, and when Hint names a step.
 - That the focused button is in sight, and that nothing covers the Speaker, at a few sizes of window.
 - That nothing is cut off or scrolls sideways, at fourteen widths from 320 pixels up.

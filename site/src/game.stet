@@ -162,7 +162,7 @@ pub helper game(number: docket.Number) {
       @business = :stumped
 
       // The Speaker will send the player back to the plan, which a phone may have scrolled past.
-      sight.show_plan(above_all: :planned_words)
+      sight.show_plan_clear_of(:hint_button)
     }
 
     @saved.change(it => it.take_hint())
@@ -172,7 +172,7 @@ pub helper game(number: docket.Number) {
     drop_business()
     current = copy @session
     @saved.change(it => it.take_back(current))
-    if @is_planning and @plan.is_at_dead_end() { sight.show_plan(above_all: :planned_words) }
+    if @is_planning and @plan.is_at_dead_end() { sight.show_plan_clear_of(:take_back_button) }
   }
 
   // Goes back to the latest point from which the goal could still be reached.

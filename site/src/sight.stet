@@ -15,13 +15,19 @@ const field_alongside = "(min-width: 941px) and (min-height: 582px)"
 // This leaves room for the ring round a focused button.
 const clearance = 4.0
 
-// Each part of the papers that may have to be shown, and what's pinned over it on a phone.
-pub table Part  | selector: Str   | is_under_tools: Bool {
-  plan_button   | ".tools button" | false
-  slate         | ".slate"        | true
-  put_button    | ".put"          | true
-  planned_words | ".slate ol"     | true
-  first_row     | ".offer"        | true
+// Chromium gives a tap to a button that's up to this many pixels away.
+const finger_reach = 16.0
+
+// Each part of the papers that may have to be shown or measured, and what's pinned over it on a
+// phone.
+pub table Part     | selector: Str                | is_under_tools: Bool {
+  plan_button      | ".tools button"              | false
+  hint_button      | ".tools button:nth-child(2)" | false
+  take_back_button | ".tools button:nth-child(3)" | false
+  slate            | ".slate"                     | true
+  put_button       | ".put"                       | true
+  planned_words    | ".slate ol"                  | true
+  first_row        | ".offer"                     | true
 }
 
 // Plan may have been half hidden, and once planning is off it's no longer pinned under the field.
@@ -39,6 +45,17 @@ pub action show_plan(above_all: Part) {
   await next_draw()
   show(:slate)
   show(above_all)
+}
+
+// Shows the plan's words, as far as it can without bringing them under the finger on `pressed`.
+pub action show_plan_clear_of(pressed: Part) {
+  restart if running
+
+  spot = box_of(pressed.selector)
+  await next_draw()
+  show(:slate)
+  show(:planned_words)
+  window.scroll_by(top: distance_to_clear(spot))
 }
 
 // On a phone, the slate pushes the words down behind the Speaker as it appears and as it grows.
@@ -80,18 +97,57 @@ fn show(part: Part) {
   }
 }
 
-// How far down the page has to scroll to show `part`, or its top if it's too tall. The Speaker's
-// height depends on what's being said, so scroll padding couldn't be exact.
+// How far down the page has to scroll to show `part`, or its top if it's too tall.
 fn distance_to(part: Part) -> F64 {
   box = page.rect(part.selector) else return 0.0
+  (top, bottom) = room_for(part)
+  overhang = box.y + box.height + clearance - bottom
+  min(max(overhang, 0.0), box.y - clearance - top)
+}
+
+// How far down the page has to scroll to take the slate's buttons out of reach of `spot`. They go
+// past it or back below it, whichever shows more of the plan.
+fn distance_to_clear(spot: page.Rect) -> F64 {
+  // While the row that was pressed is still there, a second press can't get through to the slate.
+  tools = box_of(".tools")
+  if spot.y + spot.height <= tools.y + tools.height { return 0.0 }
+
+  (left, right) = (spot.x - finger_reach, spot.x + spot.width + finger_reach)
+  (top, bottom) = (spot.y - finger_reach, spot.y + spot.height + finger_reach)
+  in_line = document.query_selector_all(".slate button")
+    .map(button => button.get_bounding_client_rect())
+    .filter(box => box.right > left and box.left < right)
+  if not in_line.any(box => box.bottom > top and box.top < bottom) { return 0.0 }
+
+  past = in_line[in_line.size - 1].bottom - top
+  back = in_line[0].top - bottom
+  for part in [Part.slate, Part.planned_words] {
+    for distance in [back, past] {
+      if is_in_sight(part, after_scrolling: distance) { return distance }
+    }
+  }
+
+  back
+}
+
+fn is_in_sight(part: Part, after_scrolling: F64 = 0.0) -> Bool {
+  box = page.rect(part.selector) else return false
+  (top, bottom) = room_for(part)
+  top <= box.y - after_scrolling <= bottom - box.height
+}
+
+// The heights in the window between which nothing covers `part`. The Speaker's height depends on
+// what's being said, so scroll padding couldn't be exact.
+fn room_for(part: Part) -> (F64, F64) {
+  if not Window.matches_media(pinned_speaker) { return (0.0, F64(Window.size().1)) }
+
   var top = 0.0
   if Window.matches_media(pinned_field) {
     top = box_of(".tapestry").height
     if part.is_under_tools { top += box_of(".tools").height }
   }
 
-  overhang = box.y + box.height + clearance - box_of(".speaker").y
-  min(max(overhang, 0.0), box.y - clearance - top)
+  (top, box_of(".speaker").y)
 }
 
 fn box_of(selector: Str) -> page.Rect {
