@@ -131,6 +131,37 @@ test "adding a word leaves the plan in sight too, where there's room for it" {
   expect text_of(phone.tab, ".slate li") == "WORK CORK" and phone.shows_paper(css(".slate li"))
 }
 
+const after_date: List<Text> = ["FATE", "DOTE", "DALE", "DATA"]
+const after_dote: List<Text> = ["MOTE", "DOLE", "DOTS"]
+
+test "adding a word on a tall tablet doesn't scroll, since the next words are in sight" {
+  tablet = open_screen(820, 1180, 5)
+  _ = tablet.press("Plan")
+  for (added, row) in [("DATE", after_date), ("DOTE", after_dote)] {
+    tablet.press_twice(added)
+    expect tablet.scrolled() == 0.0
+    expect tablet.shows_banners() and row.all(word => tablet.shows_paper(word))
+  }
+}
+
+test "adding a hinted word on a tablet leaves the banners and the next words in sight" {
+  tablet = open_screen(768, 1024, 5)
+  _ = tablet.press("Plan")
+  for row in [after_date, after_dote] {
+    _ = tablet.press("Hint")
+    _ = tablet.press("Add to the plan")
+    expect tablet.shows_banners() and row.all(word => tablet.shows_paper(word))
+  }
+}
+
+test "adding a word on a laptop leaves Plan, Hint and the next words in sight" {
+  laptop = open_screen(1280, 720, 5)
+  _ = laptop.press("Plan")
+  laptop.press_twice("DATE")
+  expect laptop.scrolled() == 0.0 and after_date.all(word => laptop.shows_paper(word))
+  expect laptop.shows_plan_button() and laptop.shows("Hint", ".tapestry, .speaker")
+}
+
 test "the plan comes into sight on a phone at a dead end, and when a hint names a step" {
   (width, height) = each((390, 700), (320, 550), (430, 550), (844, 390))
   phone = open_screen(width, height, 5)
