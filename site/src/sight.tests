@@ -262,13 +262,17 @@ fn Screen.expect_a_safe_spot(self, spot: BoundingBox) {
   for box in @tab.bounding_boxes(css(".slate button")) { expect not box.overlaps(near) }
 }
 
+// The height in the window at which the papers go out of sight.
+fn Screen.lower_edge(self) -> F64 {
+  if @width <= 940 { @tab.bounding_box(css(".speaker")).y } else { F64(@height) }
+}
+
 // Whether `target` would fit in sight, out of reach of `spot`, either above it or below it.
 fn Screen.has_room_for(self, target: Str, spot: BoundingBox) -> Bool {
-  (field, speaker) = (@tab.bounding_box(css(".tapestry")), @tab.bounding_box(css(".speaker")))
+  field = @tab.bounding_box(css(".tapestry"))
   is_phone = (@width <= 500 and @height >= 620) or (@width <= 430 and @height >= 550)
   top = if is_phone { field.height + @tab.bounding_box(css(".tools")).height } else { 0.0 }
-  bottom = if @width <= 940 { speaker.y } else { F64(@height) }
-  room = max(spot.y - top, bottom - spot.y - spot.height)
+  room = max(spot.y - top, @lower_edge() - spot.y - spot.height)
 
   // This allows for a small gap.
   @tab.bounding_box(target).height + reach + 6.0 <= room
@@ -429,6 +433,76 @@ test "on any phone, Plan and each added word scroll just far enough to show a ro
 
     phone.tab.click("Plan")
   }
+}
+
+// Expects the first row of words, and that the page has moved from `before` only if that row
+// needed it to, and then no further.
+fn Screen.expect_the_least_scroll(self, before: F64) {
+  rows = css(".offer:first-of-type")
+  expect @shows_paper(rows)
+  (row, whole) = (@tab.bounding_boxes(rows)[0], @tab.bounding_box(css(".page")))
+  (above, below) = (row.y, @lower_edge() - row.y - row.height)
+  moved = @scrolled() - before
+
+  // This allows for a small gap, and for scrolling by whole pixels.
+  slack = 6.0
+  if moved > 0.0 { expect below < min(moved, slack) }
+
+  // A page that has got shorter has to move back, and is then at its end.
+  if moved < 0.0 and whole.y + whole.height > F64(@height + 1) { expect above < min(-moved, slack) }
+}
+
+type Input = finger | mouse | keyboard
+
+// The windows are those just outside a phone's limits, and each other layout, tall and short.
+test "off a phone too, however a word is added, the page scrolls just as far as the first row needs" {
+  set_time_limit(180s)
+  (width, height) =
+    each((375, 549), (500, 619), (501, 900), (768, 1024), (844, 390), (956, 400), (1280, 720))
+  window = open_screen(width, height, 5)
+  var rng = random.new(width + height)
+  window.tab.click("Plan")
+  for input in Input.all {
+    for uses_button in [false, true] {
+      var drawn = draw_plan(5, edit rng, (_, _) => true)
+      while drawn.chain.is_empty() or not drawn.can_grow() {
+        drawn = draw_plan(5, edit rng, (_, _) => true)
+      }
+
+      window.start_with(5, Plan(drawn.sitting, drawn.chain[..drawn.chain.size - 1]))
+      window.tab.click(drawn.last_word())
+      target = if uses_button { "Add to the plan" } else { Text(drawn.last_word()) }
+      window.tab.focus(target)
+      loop {
+        window.scroll_to(F64(rng.below(1200)))
+        if uses_button or input == :keyboard or window.shows_paper(target) { break }
+      }
+
+      before = window.scrolled()
+      match input {
+        :finger => _ = window.press(target)
+        :mouse => window.click_in_place(target)
+        :keyboard => window.tab.press("enter")
+      }
+
+      expect steps.plan(window.tab) == drawn.chain.join(" ")
+      window.expect_the_least_scroll(before)
+    }
+  }
+}
+
+test "off a phone, a row of words that's only just in sight is left where it is" {
+  (width, height) = each((683, 640), (1280, 480))
+  window = open_screen(width, height, 5)
+  window.tab.click("Plan")
+  add(window.tab, "DATE")
+  row = window.tab.bounding_box("FATE")
+  just_enough = (window.scrolled() + row.y + row.height - window.lower_edge()).ceil()
+  steps.strike_after(window.tab, "HATE")
+  window.tab.click("DATE")
+  window.scroll_to(just_enough)
+  _ = window.press("Add to the plan")
+  expect window.shows_paper("FATE") and window.scrolled() == just_enough
 }
 
 test "there's no plan or word to show if another tab has won, and this one hasn't heard yet" {
