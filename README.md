@@ -108,8 +108,13 @@ These details were left open, and this is what was decided.
 - If nothing is planned and nothing can follow the law, there's no word to strike, so the Speaker
   says again what to take back.
 - A word that can't be added is still shown, but can't be pressed.
+- In any window, adding a word scrolls just far enough to show the first row of words, and not at all
+  if that row is in sight already. That goes for a second press on the word and for "Add to the
+  plan", by touch, mouse or keyboard. A word that finishes the plan, or leads to a dead end, shows the
+  plan instead.
 - On a phone, pressing Plan leaves all nine banners and the first row of words in sight, and scrolls
-  no further than that needs. So does adding a word that doesn't finish the plan.
+  no further than that needs. So does adding a word that another can follow. There the row is always
+  given a gap of 4 pixels, even if it was only just in sight.
 - For that, a phone is a window that's up to 430 pixels wide and at least 550 tall, or up to 500 wide
   and at least 620 tall. The field stays at its top. While planning, Plan, Hint and the two buttons
   beside them stay under the field, and the plan passes behind them.
@@ -146,7 +151,8 @@ These details were left open, and this is what was decided.
 - A phone held sideways doesn't show words and banners together.
 - The warning that storage is full or blocked may cover the Speaker until it's dismissed.
 - A wide fallback font crowds a phone's banners.
-- Planning keeps the banners and a row of words in sight only in windows down to 550 pixels tall that
+- Some windows have no room for all the banners and a row of words together, and there adding a word
+  shows the row. Planning is sure to keep both in sight only in windows down to 550 pixels tall that
   are up to 430 wide, or down to 620 tall and up to 500 wide. The shortest of those may not have room
   for all of a long plan.
 - Keeping the spot of Hint or Take back safe comes before showing the plan. If the plan's words fit
@@ -241,8 +247,9 @@ A *winning chain* is a run of amendments that all carry, and that ends at the go
 - That a phone's first screen has the banners and two rows of words, and one row after a press on
   Plan, with and without a touch screen.
 - That Plan stays in sight with no planned word under the finger, and that a vote leaves the field in
-  sight, at twelve sizes of window. That planning scrolls no further than it needs, at six. These
-  tests draw their scroll positions, and the same ones on each run.
+  sight, at twelve sizes of window. That planning scrolls no further than it needs, on six phones,
+  and that adding a word does so in seven other windows, by touch, mouse and keyboard. These tests
+  draw their scroll positions, and the same ones on each run.
 - That Hint and Take back keep the plan clear of their spot, and show its words where there's room, at
   fifteen sizes of window, with games and scroll positions that are drawn in the same way.
 - That the plan comes into sight at a dead end, and when Hint names a step.

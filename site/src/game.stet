@@ -63,7 +63,7 @@ pub helper game(number: docket.Number) {
     @wants_to_plan = not @is_planning
     drop_business()
     sight.show_plan_button()
-    if @is_planning { sight.show_first_row(with_plan: @plan.is_at_dead_end()) }
+    if @is_planning { sight.make_room_to_plan(with_plan: @plan.is_at_dead_end()) }
   }
 
   pub fn add_to_plan() {

@@ -71,11 +71,3 @@ pub fn Screen.press(self, target: Str) -> BoundingBox {
   @tap(spot)
   spot
 }
-
-// Clicks the middle of `target` with a mouse.
-pub fn Screen.click_in_place(self, target: Str) {
-  box = @tab.bounding_box(target)
-  @tab.point_at(target, box.width / 2.0, box.height / 2.0)
-  @tab.pointer_down()
-  @tab.pointer_up()
-}

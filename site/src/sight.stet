@@ -58,14 +58,25 @@ pub action show_plan_clear_of(pressed: Part) {
   window.scroll_by(top: distance_to_clear(spot))
 }
 
-// On a phone, the slate pushes the words down behind the Speaker as it appears and as it grows.
-pub action show_first_row(with_plan: Bool = false) {
+// On a phone, the slate pushes the words down behind the Speaker as it appears.
+pub action make_room_to_plan(with_plan: Bool) {
   restart if running
 
   if not Window.matches_media(pinned_field) { return }
   await draw_without_scrolling()
   show(:first_row)
   if with_plan { show(:planned_words) }
+}
+
+// Any further scroll would take the banners away, or Plan and Hint. A phone has those pinned, and
+// keeps the row's clearance as well.
+pub action show_first_row() {
+  restart if running
+
+  await draw_without_scrolling()
+  if Window.matches_media(pinned_field) or not is_in_sight(:first_row) {
+    window.scroll_by(top: distance_to(:first_row))
+  }
 }
 
 // Keeps the field where it is through the changes that are about to be drawn, in any window where

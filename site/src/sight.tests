@@ -478,10 +478,15 @@ test "off a phone too, however a word is added, the page scrolls just as far as 
         if uses_button or input == :keyboard or window.shows_paper(target) { break }
       }
 
+      // This step may scroll to its target, as a player might.
+      if input == :mouse { window.tab.point_at(target, 20.0, 20.0) }
       before = window.scrolled()
       match input {
         :finger => _ = window.press(target)
-        :mouse => window.click_in_place(target)
+        :mouse => {
+          window.tab.pointer_down()
+          window.tab.pointer_up()
+        }
         :keyboard => window.tab.press("enter")
       }
 
