@@ -159,6 +159,7 @@ These details were left open, and this is what was decided.
   neither above that spot nor below it, they stay below it, and the player has to scroll to the last
   of them. For Take back, "Put the plan" may have to fit too. That happens on a phone under about 640
   pixels tall whose page is scrolled to near its top, and with a long plan in any very small window.
+  If the words fit only above the spot, the button that was pressed may go out of sight.
 
 ## What's proved
 

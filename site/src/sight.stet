@@ -55,7 +55,7 @@ pub action show_plan_clear_of(pressed: Part) {
   await next_draw()
   show(:slate)
   show(:planned_words)
-  window.scroll_by(top: distance_to_clear(spot))
+  window.scroll_by(top: distance_to_clear(spot, pressed))
 }
 
 // On a phone, the slate pushes the words down behind the Speaker as it appears.
@@ -116,9 +116,9 @@ fn distance_to(part: Part) -> F64 {
   min(max(overhang, 0.0), box.y - clearance - top)
 }
 
-// How far down the page has to scroll to take the slate's buttons out of reach of `spot`. They go
-// past it or back below it, whichever shows more of the plan.
-fn distance_to_clear(spot: page.Rect) -> F64 {
+// How far down the page has to scroll to take the slate's buttons out of reach of `spot`. Going
+// past it shows the whole slate, and going back keeps `pressed` in sight. The words matter most.
+fn distance_to_clear(spot: page.Rect, pressed: Part) -> F64 {
   // While the row that was pressed is still there, a second press can't get through to the slate.
   tools = box_of(".tools")
   if spot.y + spot.height <= tools.y + tools.height { return 0.0 }
@@ -132,13 +132,9 @@ fn distance_to_clear(spot: page.Rect) -> F64 {
 
   past = in_line[in_line.size - 1].bottom - top
   back = in_line[0].top - bottom
-  for part in [Part.slate, Part.planned_words] {
-    for distance in [back, past] {
-      if is_in_sight(part, after_scrolling: distance) { return distance }
-    }
-  }
-
-  back
+  if not is_in_sight(:planned_words, after_scrolling: past) { return back }
+  if is_in_sight(pressed, after_scrolling: past) { return past }
+  if is_in_sight(:planned_words, after_scrolling: back) { back } else { past }
 }
 
 fn is_in_sight(part: Part, after_scrolling: F64 = 0.0) -> Bool {

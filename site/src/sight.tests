@@ -86,6 +86,14 @@ test "a second press on Hint strikes nothing when it finds no way on, on a phone
   expect steps.plan(phone.tab) == "CORK COOK COOP CLOP CLIP"
 }
 
+test "clearing Hint's spot leaves Hint in sight, where the plan's words fit below it" {
+  phone = reload_with_plan(ends_in_defeat, 844, 340)
+  phone.scroll_to(phone.tab.bounding_box("Hint").y - 130.0)
+  _ = phone.press("Plan")
+  phone.expect_a_safe_spot(phone.press("Hint"))
+  expect phone.shows_paper(css(".slate li")) and phone.shows("Hint", ".tapestry, .speaker")
+}
+
 test "after a hint, a press that's meant for a planned word still strikes those after it" {
   phone = reload_with_plan(ends_in_defeat)
   _ = phone.press("Plan")
