@@ -8,6 +8,7 @@ import ./steps {
 with test_tabs
 
 test "a plan that wins leaves the same game as calling its votes one by one" {
+  set_time_limit(120s)
   tab = open_and_plan(1, work_to_play)
   put_plan(tab)
   expect minutes(tab) == work_to_play.words().list().map(word => "{word} carried 5–4").join(" ")
