@@ -51,6 +51,23 @@ test "the session is lost when the motions run out" {
   expect text_of(tab, ".matched") == "P L Y" and tab.count(css(".startled")) == 0
 }
 
+test "a last motion that carries can still lose, and Try again forgets the hint" {
+  tab = open_tab("/?session=2")
+  tab.click("Hint")
+  put(tab, "DEAD HEAD LEND LEAF LOAD")
+  expect text_of(tab, ".entry .result")
+    == "defeated 4–5 defeated 3–6 defeated 4–5 defeated 3–6 carried 5–4"
+  expect allowance(tab) == "1 motion left"
+  put(tab, "GOAD")
+  expect law(tab) == "GOAD"
+  expect detail(tab) == "That was your last motion, and the house rides home without GOLD."
+  expect tab.is_disabled("Plan") and tab.is_disabled("Hint")
+  tab.click("Try again")
+  expect law(tab) == "LEAD" and allowance(tab) == "6 motions left" and steps.minutes(tab) == ""
+  put(tab, "LOAD GOAD GOLD")
+  expect text_of(tab, ".awards b") == "Enacted Swift Unaided"
+}
+
 test "starting again calls off a vote that's under way" {
   tab = open_tab("/")
   put(tab, "PORK")

@@ -182,6 +182,40 @@ test "the plan comes into sight on a phone at a dead end, and when a hint names 
   expect phone.shows_paper(css(if height < 700 { ".slate button" } else { ".slate" }))
 }
 
+test "a plan that takes every motion gets the focus, and comes into sight with its button" {
+  (width, height) = each((375, 553), (844, 390))
+  phone = open_screen(width, height, 2)
+  phone.tab.click("Plan")
+  add(phone.tab, "LOAD ROAD TOAD GOAD GOAL GOAT")
+  expect text_of(phone.tab, ".slate button") == "Put the plan LEAD LOAD ROAD TOAD GOAD GOAL GOAT"
+  expect phone.tab.is_focused(css(".slate")) and phone.shows_paper(css(".slate button"))
+}
+
+// Plans `planned` in session 5, and then adds `last` from the end of the page.
+fn add_out_of_sight_of_the_plan(planned: Str, last: Str) -> Screen {
+  window = open_screen(1280, 480, 5)
+  window.tab.click("Plan")
+  add(window.tab, planned)
+  window.tab.click(last)
+  window.scroll_to(2000.0)
+  expect not window.shows_paper(css(".slate li"))
+  _ = window.press("Add to the plan")
+  window
+}
+
+test "in a short, wide window, a dead end gets the focus and comes into sight" {
+  window = add_out_of_sight_of_the_plan("DATE", "DATA")
+  expect steps.detail(window.tab).starts_with("Nothing can follow DATA.")
+  expect text_of(window.tab, ".slate li") == "HATE DATE DATA"
+  expect window.tab.is_focused(css(".slate")) and window.shows_paper(css(".slate li"))
+}
+
+test "in a short, wide window, a finished plan gets the focus and comes into sight with its button" {
+  window = add_out_of_sight_of_the_plan("DATE DOTE DOVE", "LOVE")
+  expect text_of(window.tab, ".slate button") == "Put the plan HATE DATE DOTE DOVE LOVE"
+  expect window.tab.is_focused(css(".slate")) and window.shows_paper(css(".slate button"))
+}
+
 test "a dead end comes into sight when Plan or Take back leads to it" {
   phone = open_screen(375, 553, 5)
   phone.tab.store(:local, "session-5", `{"planned":["DATE","DATA"]}`)

@@ -57,6 +57,7 @@ pub fn minutes(tab: BrowserTab) -> Text { text_of(tab, ".entry b, .entry .result
 pub fn offers(tab: BrowserTab) -> Text { text_of(tab, ".offer:enabled .word") }
 pub fn headline(tab: BrowserTab) -> Text { text_of(tab, ".speaker strong") }
 pub fn detail(tab: BrowserTab) -> Text { text_of(tab, ".speaker p span") }
+pub fn inscription(tab: BrowserTab) -> Text { text_of(tab, ".inscription") }
 pub fn allowance(tab: BrowserTab) -> Text { text_of(tab, ".allowance") }
 
 // Each rider's six letters, in the order of their seats.
