@@ -1,6 +1,6 @@
 import test_tabs { BrowserTab, css, open_blank_tab, open_tab, wait }
 import ./screen { Screen }
-import ./steps { add, call_vote, open_and_plan, put, text_of, work_to_play }
+import ./steps { add, call_vote, open_and_plan, plan, text_of, vote_by_hand, work_to_play }
 
 with test_tabs
 
@@ -8,7 +8,7 @@ test "the page fits a small phone from the first screen to the last" {
   tab = open_tab("/")
   tab.resize(320, 640)
   expect not tab.overflows_horizontally(css("html"))
-  put(tab, work_to_play)
+  vote_by_hand(tab, work_to_play)
   expect not tab.overflows_horizontally(css("html"))
   tab.click("Sessions")
   expect not tab.overflows_horizontally(css("dialog"))
@@ -33,7 +33,7 @@ test "nothing is cut off or scrolls sideways, on any screen and at any width" {
   (session, proposals) = each((5, "GATE DATE DOTE DOVE LOVE"), (35140, "WHET WHAT WHAM WHOM"))
   tab = open_tab("/?session={session}")
   expect cramped_widths(tab, ".page") == []
-  put(tab, proposals)
+  vote_by_hand(tab, proposals)
   expect cramped_widths(tab, ".page") == []
   for paper in ["Sessions", "How to play"] {
     tab.click(paper)
@@ -133,7 +133,7 @@ test "a double press on Plan doesn't strike a plan that scrolls under the finger
   tab = open_on_a_phone("1", true)
   tab.store(:local, "session-1", `{"planned":["CORK","COOK"]}`)
   tab.double_click("Plan")
-  expect text_of(tab, ".slate .step") == "CORK COOK"
+  expect plan(tab) == "CORK COOK"
 }
 
 test "a phone's player can build a plan from hints without scrolling" {
@@ -145,7 +145,7 @@ test "a phone's player can build a plan from hints without scrolling" {
     press_in_place(tab, "Add to the plan")
   }
 
-  expect text_of(tab, ".slate .step") == "DATE DOTE DOVE LOVE"
+  expect plan(tab) == "DATE DOTE DOVE LOVE"
   expect is_in_sight(tab, css(".slate button"), ".tapestry, .tools, .speaker")
 }
 
@@ -220,7 +220,7 @@ test "whichever button has the focus is in sight" {
   tab = open_tab("/?session=5")
   tab.resize(width, height)
   expect hidden_stops(tab, height) == []
-  put(tab, "DATE DOTE DOVE LOVE")
+  vote_by_hand(tab, "DATE DOTE DOVE LOVE")
   expect hidden_stops(tab, height) == []
 }
 
@@ -235,7 +235,7 @@ test "whichever button has the focus is in sight while planning" {
 test "a win doesn't scroll the riders out of sight" {
   tab = open_tab("/?session=2")
   tab.resize(768, 1024)
-  put(tab, "LOAD GOAD")
+  vote_by_hand(tab, "LOAD GOAD")
   call_vote(tab, "GOLD")
   before = tab.bounding_box(css(".tapestry"))
   wait(2s)
@@ -245,7 +245,7 @@ test "a win doesn't scroll the riders out of sight" {
 test "the next session can be tapped straight after a win on a phone" {
   tab = open_tab("/?session=2")
   tab.resize(390, 800)
-  put(tab, "LOAD GOAD GOLD")
+  vote_by_hand(tab, "LOAD GOAD GOLD")
   tab.scroll_by(css(".tapestry"), 0.0, -2000.0)
 
   // This fails if anything else is at that point.
@@ -259,7 +259,7 @@ test "the papers pass behind the Speaker, however far they're scrolled" {
   set_time_limit(120s)
   tab = open_tab("/?session=5")
   tab.resize(each(390, 768), 620)
-  put(tab, each("", "GATE", "GATE DATE DOTE DOVE LOVE"))
+  vote_by_hand(tab, each("", "GATE", "GATE DATE DOTE DOVE LOVE"))
 
   // With the focus anywhere else, pointing at the Speaker would scroll the page.
   speaker = css(".speaker")

@@ -1,5 +1,7 @@
 import test_tabs { css, open_tab, wait }
-import ./steps { allowance, detail, headline, law, put, text_of, work_to_play }
+import ./steps {
+  allowance, awards, call_vote, detail, headline, law, minutes, text_of, vote_by_hand, work_to_play,
+}
 
 with test_tabs
 
@@ -26,9 +28,21 @@ test "a carried motion changes the law, once the riders have arrived" {
   expect tab.count(css(".allowance .shoe")) == 10 and tab.count(css(".spent")) == 1
 }
 
+test "pressing a word again calls its vote, and the keyboard goes on from the desk" {
+  tab = open_tab("/")
+  tab.press_in("CORK", "enter")
+  wait(2s)
+  expect law(tab) == "WORK"
+  tab.press("enter")
+  wait(2s)
+  expect law(tab) == "CORK"
+  tab.press("tab")
+  expect tab.is_focused("FORK")
+}
+
 test "a defeated motion is spent, and can't be wasted twice" {
   tab = open_tab("/")
-  put(tab, "PORK")
+  vote_by_hand(tab, "PORK")
 
   // Three riders love P, but Drogo loves W more.
   expect headline(tab) == "Defeated, 2–7. The law still reads WORK."
@@ -38,7 +52,7 @@ test "a defeated motion is spent, and can't be wasted twice" {
 
 test "WORK can be turned into PLAY" {
   tab = open_tab("/")
-  put(tab, work_to_play)
+  vote_by_hand(tab, work_to_play)
   expect text_of(tab, ".matched") == "P L A Y" and detail(tab).starts_with("You’ve won!")
   expect text_of(tab, ".aim") == "WORK became PLAY in 7 motions."
   expect tab.count(css(".offer")) == 0 and tab.count(css(".startled")) == 9
@@ -46,7 +60,7 @@ test "WORK can be turned into PLAY" {
 
 test "the session is lost when the motions run out" {
   tab = open_tab("/")
-  put(tab, "PORK FORK WORD WORM CORK COOK COOP CLOP PLOP PLOY")
+  vote_by_hand(tab, "PORK FORK WORD WORM CORK COOK COOP CLOP PLOP PLOY")
   expect detail(tab).starts_with("That was your last motion") and tab.count(css(".offer")) == 0
   expect text_of(tab, ".matched") == "P L Y" and tab.count(css(".startled")) == 0
 }
@@ -54,25 +68,24 @@ test "the session is lost when the motions run out" {
 test "a last motion that carries can still lose, and Try again forgets the hint" {
   tab = open_tab("/?session=2")
   tab.click("Hint")
-  put(tab, "DEAD HEAD LEND LEAF LOAD")
+  vote_by_hand(tab, "DEAD HEAD LEND LEAF LOAD")
   expect text_of(tab, ".entry .result")
     == "defeated 4–5 defeated 3–6 defeated 4–5 defeated 3–6 carried 5–4"
   expect allowance(tab) == "1 motion left"
-  put(tab, "GOAD")
+  vote_by_hand(tab, "GOAD")
   expect law(tab) == "GOAD"
   expect detail(tab) == "That was your last motion, and the house rides home without GOLD."
   expect tab.is_disabled("Plan") and tab.is_disabled("Hint")
   tab.click("Try again")
-  expect law(tab) == "LEAD" and allowance(tab) == "6 motions left" and steps.minutes(tab) == ""
-  put(tab, "LOAD GOAD GOLD")
-  expect text_of(tab, ".awards b") == "Enacted Swift Unaided"
+  expect law(tab) == "LEAD" and allowance(tab) == "6 motions left" and minutes(tab) == ""
+  vote_by_hand(tab, "LOAD GOAD GOLD")
+  expect awards(tab) == "Enacted Swift Unaided"
 }
 
 test "starting again calls off a vote that's under way" {
   tab = open_tab("/")
-  put(tab, "PORK")
-  tab.click("CORK")
-  tab.click("Call the vote")
+  vote_by_hand(tab, "PORK")
+  call_vote(tab, "CORK")
   tab.click("Start again")
   wait(5s)
   expect law(tab) == "WORK" and allowance(tab) == "10 motions left"
@@ -90,27 +103,27 @@ test "the direct jump loses, and costs nothing" {
 
 test "the minutes say who voted for each motion" {
   tab = open_tab("/")
-  put(tab, "PORK CORK")
+  vote_by_hand(tab, "PORK CORK")
   expect text_of(tab, ".entry b, .entry .aye, .entry .result")
     == "PORK W E defeated 2–7 CORK W E H S A carried 5–4"
 }
 
 test "the Speaker says how many motions to take back, and that's enough" {
   tab = open_tab("/")
-  put(tab, "PORK FORK WORD")
+  vote_by_hand(tab, "PORK FORK WORD")
   expect detail(tab) == "Choose your next word."
-  put(tab, "WORM CORK")
+  vote_by_hand(tab, "WORM CORK")
   expect detail(tab) == "PLAY is now out of reach. Take back 2 motions, or start again."
   expect tab.is_disabled("Hint")
   tab.click("Take back")
   tab.click("Take back")
-  put(tab, work_to_play)
+  vote_by_hand(tab, work_to_play)
   expect detail(tab).starts_with("You’ve won!")
 }
 
 test "taking back drops a word that was drafted for the later law" {
   tab = open_tab("/")
-  put(tab, "CORK")
+  vote_by_hand(tab, "CORK")
   tab.click("COOK")
   tab.click("Take back")
   expect law(tab) == "WORK" and tab.is_disabled("Call the vote")
@@ -131,7 +144,7 @@ test "hints lead all the way to the goal" {
 
 test "the house can be led in a circle, and a motion that carried can then be put again" {
   tab = open_tab("/")
-  put(tab, "CORK PORK WORK CORK")
+  vote_by_hand(tab, "CORK PORK WORK CORK")
   expect law(tab) == "CORK" and allowance(tab) == "6 motions left"
 }
 
@@ -146,7 +159,7 @@ test "starting again calls off a straw poll too" {
 
 test "a motion can carry into a dead end, and the Speaker's button leads back out" {
   tab = open_tab("/?session=5")
-  put(tab, "FATE HAVE CAVE")
+  vote_by_hand(tab, "FATE HAVE CAVE")
   expect law(tab) == "HAVE"
   tab.click("Take back 2")
   expect law(tab) == "HATE" and allowance(tab) == "6 motions left"

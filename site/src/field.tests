@@ -1,13 +1,12 @@
 import test_tabs { BrowserTab, css, open_tab, wait }
 import ./cast { Rider }
-import ./steps { put, text_of }
+import ./steps { banners, call_vote, inscription, text_of, vote_by_hand }
 
 with test_tabs
 
 test "each of nine riders carries a banner" {
   tab = open_tab("/")
-  expect tab.texts(css(".initial")).chunks(6).map(letters => letters.join("")).join(" ")
-    == "KIFCOD ILOPKA OPCNGI PCOENA OYCKAE MCKLPO WAPSOY XCHOYP AORPIC"
+  expect banners(tab).join(" ") == "KIFCOD ILOPKA OPCNGI PCOENA OYCKAE MCKLPO WAPSOY XCHOYP AORPIC"
   expect tab.texts(css(".points"))[..6] == ["+3", "+2", "+1", "−1", "−2", "−3"]
   expect tab.count(css("[aria-label='Odo loves K, I, F and loathes D, O, C']")) == 1
 }
@@ -29,20 +28,19 @@ fn riders_on_the_right(tab: BrowserTab) -> List<Text> {
 test "the riders who gain end up with the ayes, and each shows their two scores" {
   tab = open_tab("/")
   tab.set_reduced_motion(true)
-  put(tab, "CORK")
+  vote_by_hand(tab, "CORK")
   expect riders_on_the_right(tab) == ["Wulf", "Edith", "Hugh", "Sybil", "Agnes"]
   expect text_of(tab, ".side") == "NOES 4 AYES 5"
-  expect text_of(tab, ".inscription") == "HERE CORK IS MADE LAW"
+  expect inscription(tab) == "HERE CORK IS MADE LAW"
   expect tab.texts(css(".caption"))[..3] == ["Odo +1 → 0", "Maud −1 → −1", "Wulf +3 → +4"]
-  put(tab, "COOK")
+  vote_by_hand(tab, "COOK")
   expect riders_on_the_right(tab) == ["Maud", "Wulf", "Edith", "Hugh", "Piers"]
 }
 
 test "horses gallop the way that they face, and the count waits for them" {
   tab = open_tab("/")
   expect tab.count(css(".galloping")) == 0
-  tab.click("WORD")
-  tab.click("Call the vote")
+  call_vote(tab, "WORD")
   wait(500ms)
 
   // Only Maud and Hugh, who loathe K, ride to the right.
@@ -50,5 +48,5 @@ test "horses gallop the way that they face, and the count waits for them" {
   expect tab.count(css(".leftward .galloping")) == 7 and text_of(tab, ".side") == "NOES AYES"
   wait(1100ms)
   expect tab.count(css(".galloping")) == 0 and text_of(tab, ".side") == "NOES 7 AYES 2"
-  expect text_of(tab, ".inscription") == "HERE WORD IS THROWN OUT"
+  expect inscription(tab) == "HERE WORD IS THROWN OUT"
 }

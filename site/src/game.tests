@@ -2,15 +2,15 @@ import random
 import test_tabs { BrowserTab, css, open_tab, wait }
 import ./model { Model, neighbors, second_session }
 import ./steps {
-  add, allowance, banners, call_vote, chosen, detail, headline, law, plan, put, put_plan,
-  strike_after, text_of, work_to_play,
+  add, allowance, awards, banners, call_vote, chosen, detail, headline, law, plan, put_plan,
+  strike_after, vote_by_hand, work_to_play,
 }
 
 with test_tabs
 
 test "a sitting outlasts a reload" {
   tab = open_tab("/")
-  put(tab, "PORK CORK")
+  vote_by_hand(tab, "PORK CORK")
   tab.reload()
   expect law(tab) == "CORK" and allowance(tab) == "8 motions left"
 }
@@ -21,8 +21,8 @@ test "a reload while the riders gallop doesn't undo the vote" {
   wait(1500ms)
   tab.reload()
   expect allowance(tab) == "9 motions left"
-  put(tab, work_to_play)
-  expect text_of(tab, ".awards b") == "Enacted Not swift Unaided"
+  vote_by_hand(tab, work_to_play)
+  expect awards(tab) == "Enacted Not swift Unaided"
 }
 
 test "a hint in another tab doesn't undo a vote that's under way" {
@@ -38,7 +38,7 @@ test "a vote that was left in the middle doesn't turn up after a fresh start" {
   tab = open_tab("/?session=2")
   tab.click("Sessions")
   tab.click(css(".bill:first-child"))
-  put(tab, "PORK")
+  vote_by_hand(tab, "PORK")
   call_vote(tab, "CORK")
   tab.back()
   tab.forward()
@@ -56,11 +56,10 @@ test "a snap game that an earlier release saved goes on where it left off" {
     `{"proposals":["BEAT","BOAT"],"was_helped":true,"most_seals":0}`,
   )
   tab.reload()
-  expect text_of(tab, ".initial").replace(" ", "")
-    == "NOUBPG NPOECL LEBOPD ERLTOA ALBTOE EPBROA FABOIE ELPROA TDONLC".replace(" ", "")
+  expect banners(tab).join(" ") == "NOUBPG NPOECL LEBOPD ERLTOA ALBTOE EPBROA FABOIE ELPROA TDONLC"
   expect law(tab) == "BOAT" and allowance(tab) == "6 motions left"
-  put(tab, "BOOT LOOT LOOP")
-  expect text_of(tab, ".awards b") == "Enacted Swift Not unaided"
+  vote_by_hand(tab, "BOOT LOOT LOOP")
+  expect awards(tab) == "Enacted Swift Not unaided"
 }
 
 test "a save goes on where it left off if three letters only run across a banner's rows" {
@@ -68,8 +67,8 @@ test "a save goes on where it left off if three letters only run across a banner
   tab.store(:local, "session-57", `{"proposals":["FEAT","SEAT"],"was_helped":false,"most_seals":0}`)
   tab.reload()
   expect banners(tab)[1] == "UFAGTS" and law(tab) == "SEAT" and allowance(tab) == "7 motions left"
-  put(tab, "SPAT SPAN SPUN STUN")
-  expect text_of(tab, ".awards b") == "Enacted Swift Unaided"
+  vote_by_hand(tab, "SPAT SPAN SPUN STUN")
+  expect awards(tab) == "Enacted Swift Unaided"
 }
 
 // Session 151 was COST to HIND.
@@ -78,11 +77,11 @@ test "an old save for a redrawn session keeps its record of help, until a fresh 
   tab.store(:local, "session-151", `{"proposals":["LOST","LIST"],"was_helped":true,"most_seals":0}`)
   tab.reload()
   expect law(tab) == "PUMA" and allowance(tab) == "7 motions left"
-  put(tab, "PUMP DUMP DAMP DAME")
-  expect text_of(tab, ".awards b") == "Enacted Swift Not unaided"
+  vote_by_hand(tab, "PUMP DUMP DAMP DAME")
+  expect awards(tab) == "Enacted Swift Not unaided"
   tab.click("Start again")
-  put(tab, "PUMP DUMP DAMP DAME")
-  expect text_of(tab, ".awards b") == "Enacted Swift Unaided"
+  vote_by_hand(tab, "PUMP DUMP DAMP DAME")
+  expect awards(tab) == "Enacted Swift Unaided"
 }
 
 test "when two tabs vote at once, only the first motion counts" {
@@ -105,13 +104,13 @@ test "a vote lapses if another tab has changed the law, and this one hasn't hear
   tab.click("Call the vote")
   wait(5s)
   expect law(tab) == "CORK" and allowance(tab) == "9 motions left"
-  put(tab, "COOK")
+  vote_by_hand(tab, "COOK")
   expect law(tab) == "COOK"
 }
 
 test "a win isn't shown until the riders arrive" {
   tab = open_tab("/?session=2")
-  put(tab, "LOAD GOAD")
+  vote_by_hand(tab, "LOAD GOAD")
   call_vote(tab, "GOLD")
   wait(1500ms)
   expect law(tab) == "GOAD" and allowance(tab) == "4 motions left"
@@ -130,14 +129,14 @@ test "a save that's damaged or forged changes no law" {
   )
   tab.reload()
   expect law(tab) == "WORK" and allowance(tab) == "10 motions left"
-  put(tab, "CORK")
+  vote_by_hand(tab, "CORK")
   expect law(tab) == "CORK"
 }
 
 test "the game goes on when nothing can be saved" {
   tab = open_tab("/")
   tab.set_storage_full(true)
-  put(tab, "CORK COOK")
+  vote_by_hand(tab, "CORK COOK")
   expect law(tab) == "COOK"
 }
 
@@ -174,7 +173,7 @@ fn make(move: Move, tab: BrowserTab, edit plain: Model, edit rng: random.Rng) {
     }
     :hint if not plain.best_words().is_empty() => {
       tab.click("Hint")
-      word = text_of(tab, "[aria-pressed=true] .word")
+      word = chosen(tab)
       expect plain.best_words().has(word)
       tab.click("Call the vote")
       plain.was_helped = true

@@ -1,5 +1,5 @@
-import test_tabs { css, open_tab, wait }
-import ./steps { law, text_of }
+import test_tabs { css, open_tab }
+import ./steps { text_of }
 
 with test_tabs
 
@@ -18,16 +18,4 @@ test "the guide explains planning" {
   expect text_of(tab, "dialog p b") == "Plan ahead. Hint Put the plan"
   expect text_of(tab, "dialog p").contains("planning, it goes on from the plan’s last word")
   expect text_of(tab, "dialog p").contains("would be defeated, it names the first such step")
-}
-
-test "pressing a word again calls its vote, and the keyboard goes on from the desk" {
-  tab = open_tab("/")
-  tab.press_in("CORK", "enter")
-  wait(2s)
-  expect law(tab) == "WORK"
-  tab.press("enter")
-  wait(2s)
-  expect law(tab) == "CORK"
-  tab.press("tab")
-  expect tab.is_focused("FORK")
 }

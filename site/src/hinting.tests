@@ -1,13 +1,11 @@
 // Tests of Hint while planning.
 import test_tabs { BrowserTab, css, open_tab, wait }
 import ./steps {
-  add, allowance, chosen, detail, headline, is_planning, minutes, open_and_plan, plan, put,
-  put_plan, strike_after, text_of, work_to_play,
+  add, allowance, awards, chosen, detail, headline, is_planning, minutes, open_and_plan, plan,
+  put_plan, strike_after, text_of, vote_by_hand, work_to_play,
 }
 
 with test_tabs
-
-fn awards(tab: BrowserTab) -> Text { text_of(tab, ".awards b") }
 
 // Takes a hint for each word in turn, and adds it to the plan.
 fn add_hints(tab: BrowserTab, expected: Str) {
@@ -57,7 +55,7 @@ test "hints finish a plan that has only just enough motions" {
 
 test "a reload forgets the hinted word, but not the help" {
   tab = open_tab("/?session=2")
-  put(tab, "DEAD")
+  vote_by_hand(tab, "DEAD")
   expect headline(tab).starts_with("Defeated, 4–5.")
   tab.click("Plan")
   add(tab, "LOAD")
@@ -147,7 +145,7 @@ test "Hint can't be pressed when the plan takes every motion, but can with plann
 
 test "when the goal is out of the law's reach, a hint says what to take back" {
   tab = open_tab("/?session=5")
-  put(tab, "HAVE")
+  vote_by_hand(tab, "HAVE")
   tab.click("Plan")
   expect tab.is_disabled("Hint")
   add(tab, "HIVE HIRE")
@@ -156,7 +154,7 @@ test "when the goal is out of the law's reach, a hint says what to take back" {
 
   // Nothing carries against HAVE, but WOOL would against WOOD.
   tab.visit("/?session=4")
-  put(tab, "CORD WORD WOOD")
+  vote_by_hand(tab, "CORD WORD WOOD")
   tab.click("Plan")
   add(tab, "WOOL")
   tab.click("Hint")

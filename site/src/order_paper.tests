@@ -2,13 +2,15 @@ import test_tabs { css, open_blank_tab, open_tab, wait }
 import time
 import ./decorum
 import ./house { Banner }
-import ./steps { allowance, banners, follow_hints, law, put, text_of, work_to_play }
+import ./steps {
+  allowance, banners, call_vote, follow_hints, law, text_of, vote_by_hand, work_to_play,
+}
 
 with test_tabs
 
 test "a win leads on to the next session, and its seals go on the order paper" {
   tab = open_tab("/")
-  put(tab, "PORK {work_to_play}")
+  vote_by_hand(tab, "PORK {work_to_play}")
   tab.click("Next session")
   expect text_of(tab, ".session") == "No. 2 · The Alchemy Bill"
   expect law(tab) == "LEAD" and allowance(tab) == "6 motions left"
@@ -20,7 +22,7 @@ test "a win leads on to the next session, and its seals go on the order paper" {
 // Wins a session, presses Next session, and returns the number that opens.
 fn next_after(number: Int, proposals: Str, browser: Str = "tab") -> Int {
   tab = open_tab("/?session={number}", browser: browser)
-  put(tab, proposals)
+  vote_by_hand(tab, proposals)
   tab.click("Next session")
   next = tab.address().strip_prefix("/?session=")?.to_int() else panic("a session has an address")
   expect text_of(tab, ".session") == "No. {next} · A Snap Session"
@@ -47,9 +49,8 @@ test "a shorter number leads on to the next one" {
 
 test "a vote that's left in the middle is counted in its own session" {
   tab = open_tab("/")
-  put(tab, "CORK")
-  tab.click("COOK")
-  tab.click("Call the vote")
+  vote_by_hand(tab, "CORK")
+  call_vote(tab, "COOK")
   tab.click("Sessions")
   tab.click(css(".bill:last-child"))
   wait(5s)

@@ -1,8 +1,8 @@
 // Tests of "Put the plan".
 import test_tabs { BrowserTab, css, open_tab, wait }
 import ./steps {
-  add, allowance, detail, headline, is_planning, law, minutes, open_and_plan, plan, put, put_plan,
-  strike_after, text_of, work_to_play,
+  add, allowance, awards, detail, headline, is_planning, law, minutes, open_and_plan, plan,
+  put_plan, strike_after, text_of, vote_by_hand, work_to_play,
 }
 
 with test_tabs
@@ -12,10 +12,10 @@ test "a plan that wins leaves the same game as calling its votes one by one" {
   tab = open_and_plan(1, work_to_play)
   put_plan(tab)
   expect minutes(tab) == work_to_play.words().list().map(word => "{word} carried 5–4").join(" ")
-  expect allowance(tab) == "3 motions left" and text_of(tab, ".awards b") == "Enacted Swift Unaided"
+  expect allowance(tab) == "3 motions left" and awards(tab) == "Enacted Swift Unaided"
   expect tab.is_focused(css(".speaker"))
   by_hand = open_tab("/?session=1", browser: "phone")
-  put(by_hand, work_to_play)
+  vote_by_hand(by_hand, work_to_play)
   expect tab.screen() == by_hand.screen()
   expect tab.stored(:local, "session-1") == by_hand.stored(:local, "session-1")
 }
@@ -104,7 +104,7 @@ test "once the player stops or leaves, the vote in hand counts and no more are c
   expect plan(tab) == ""
   tab.visit("/?session=4")
   put_plan(tab)
-  expect text_of(tab, ".awards b") == "Enacted Swift Unaided"
+  expect awards(tab) == "Enacted Swift Unaided"
 }
 
 test "after Stop, the riders finish their gallop, and the plan can be put again" {

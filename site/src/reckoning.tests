@@ -1,11 +1,11 @@
 import test_tabs { css, open_tab }
-import ./steps { put, text_of, work_to_play }
+import ./steps { awards, text_of, vote_by_hand, work_to_play }
 
 with test_tabs
 
 test "the reckoning follows each rider's score through the laws that passed" {
   tab = open_tab("/")
-  put(tab, "PORK {work_to_play}")
+  vote_by_hand(tab, "PORK {work_to_play}")
   expect text_of(tab, "th") == "Rider WORK Law by law PLAY"
   expect text_of(tab, "td:nth-child(1)") == "Odo Maud Wulf Edith Hugh Sybil Drogo Agnes Piers"
   expect text_of(tab, "td:nth-child(2)") == "+1 −1 +3 +1 +2 −2 +1 −1 +3"
@@ -23,7 +23,7 @@ test "the table shows its four columns whole on a phone, and doesn't scroll side
   tab = open_tab("/?session=4")
   width = each(320, 360, 390)
   tab.resize(width, 800)
-  put(tab, "CORD WORD WARD WARM")
+  vote_by_hand(tab, "CORD WORD WARD WARM")
   expect tab.texts(css("th")) == ["Rider", "COLD", "Law by law", "WARM"]
   expect not tab.overflows_horizontally(css(".data-table, th, td"))
   expect tab.bounding_boxes(css("th")).all(box => box.x >= 0.0 and box.x + box.width <= F64(width))
@@ -34,14 +34,14 @@ test "help costs a seal, even after a reload, and a fresh start can earn all thr
   if each(true, false) {
     tab.click("Hint")
   } else {
-    put(tab, "PORK")
+    vote_by_hand(tab, "PORK")
     tab.click("Take back")
   }
 
   tab.reload()
-  put(tab, work_to_play)
-  expect text_of(tab, ".awards b") == "Enacted Swift Not unaided"
+  vote_by_hand(tab, work_to_play)
+  expect awards(tab) == "Enacted Swift Not unaided"
   tab.click("Start again")
-  put(tab, work_to_play)
+  vote_by_hand(tab, work_to_play)
   expect tab.count(css(".awards .earned")) == 3
 }

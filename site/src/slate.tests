@@ -1,7 +1,7 @@
 import test_tabs { BrowserTab, css, open_tab, wait }
 import ./steps {
-  add, allowance, detail, headline, is_planning, law, offers, open_and_plan, plan, put, put_plan,
-  strike_after, text_of,
+  add, allowance, awards, detail, headline, is_planning, law, offers, open_and_plan, plan, put_plan,
+  strike_after, text_of, vote_by_hand,
 }
 
 with test_tabs
@@ -56,11 +56,11 @@ test "a plan fits the motions that are left, and follows those that are called b
   expect tab.is_disabled("BOAT") and offers(tab) == ""
   expect text_of(tab, ".slate .length") == "6 of 6 motions"
   tab.click("Plan")
-  put(tab, "DEAD")
+  vote_by_hand(tab, "DEAD")
   expect headline(tab).starts_with("Defeated, 4–5.") and plan(tab) == "LOAD ROAD TOAD GOAD GOAL"
-  put(tab, "LOAD")
+  vote_by_hand(tab, "LOAD")
   expect plan(tab) == "ROAD TOAD GOAD GOAL"
-  put(tab, "GOAD")
+  vote_by_hand(tab, "GOAD")
   expect plan(tab) == "GOAL" and allowance(tab) == "3 motions left"
   tab.click("Start again")
   expect plan(tab) == ""
@@ -72,7 +72,7 @@ test "pressing a planned word strikes those after it, and an unplanned law empti
   expect plan(tab) == "MINK"
   add(tab, "MINE")
   tab.click("Plan")
-  put(tab, "MILE")
+  vote_by_hand(tab, "MILE")
   expect law(tab) == "MILE" and plan(tab) == ""
   tab.click("Take back")
   expect law(tab) == "MILK" and plan(tab) == ""
@@ -130,7 +130,7 @@ test "at a dead end the Speaker says to strike the last word, and that isn't hel
   strike_after(tab, "DATE")
   add(tab, "DOTE DOVE LOVE")
   put_plan(tab)
-  expect text_of(tab, ".awards b") == "Enacted Swift Unaided"
+  expect awards(tab) == "Enacted Swift Unaided"
   expect detail(open_and_plan(1, "FORK FOLK YOLK"))
     .starts_with("Nothing can follow YOLK. Strike it")
 }
@@ -138,7 +138,7 @@ test "at a dead end the Speaker says to strike the last word, and that isn't hel
 // DELL is the only amendment of DELI.
 test "if it's the law that nothing can follow, the Speaker says what to take back" {
   tab = open_tab("/?session=7")
-  put(tab, "DEAD DEAL DELL DELI DELL")
+  vote_by_hand(tab, "DEAD DEAL DELL DELI DELL")
   said = detail(tab)
   expect said.starts_with("TAIL is now out of reach. Take back")
   tab.click("Plan")
@@ -147,7 +147,7 @@ test "if it's the law that nothing can follow, the Speaker says what to take bac
 
 test "the riders leave their sides when planning begins" {
   tab = open_tab("/")
-  put(tab, "CORK")
+  vote_by_hand(tab, "CORK")
   expect tab.count(css(".parted")) == 1
   tab.click("Plan")
   expect tab.count(css(".parted, .gain, .no-gain")) == 0 and text_of(tab, ".side") == "NOES AYES"
@@ -178,7 +178,7 @@ test "two tabs share a plan, and planning ends if the other wins" {
   add(other, "GOAD")
   expect plan(tab) == "LOAD GOAD" and tab.is_disabled("Add to the plan")
   other.click("Plan")
-  put(other, "LOAD GOAD GOLD")
+  vote_by_hand(other, "LOAD GOAD GOLD")
   expect not is_planning(tab) and tab.is_disabled("Plan") and tab.count(css(".slate")) == 0
   expect detail(tab).starts_with("You’ve won!")
 }

@@ -3,13 +3,14 @@ import test_tabs { BrowserTab, css, open_tab, wait }
 
 pub const work_to_play = "CORK COOK COOP CLOP PLOP PLOY PLAY"
 
+// This doesn't wait for the riders.
 pub fn call_vote(tab: BrowserTab, word: Str) {
   tab.click(word)
   tab.click("Call the vote")
 }
 
-// Proposes each word in turn, and waits for its vote.
-pub fn put(tab: BrowserTab, proposals: Str) {
+// Calls the vote on each word in turn, and waits for its count.
+pub fn vote_by_hand(tab: BrowserTab, proposals: Str) {
   for word in proposals.words() {
     call_vote(tab, word)
     wait(2s)
@@ -58,6 +59,7 @@ pub fn offers(tab: BrowserTab) -> Text { text_of(tab, ".offer:enabled .word") }
 pub fn headline(tab: BrowserTab) -> Text { text_of(tab, ".speaker strong") }
 pub fn detail(tab: BrowserTab) -> Text { text_of(tab, ".speaker p span") }
 pub fn inscription(tab: BrowserTab) -> Text { text_of(tab, ".inscription") }
+pub fn awards(tab: BrowserTab) -> Text { text_of(tab, ".awards b") }
 pub fn allowance(tab: BrowserTab) -> Text { text_of(tab, ".allowance") }
 
 // Each rider's six letters, in the order of their seats.
