@@ -58,6 +58,18 @@ test "WORK can be turned into PLAY" {
   expect tab.count(css(".offer")) == 0 and tab.count(css(".startled")) == 9
 }
 
+test "a win isn't shown until the riders arrive" {
+  tab = open_tab("/?session=2")
+  vote_by_hand(tab, "LOAD GOAD")
+  call_vote(tab, "GOLD")
+  wait(1500ms)
+  expect law(tab) == "GOAD" and allowance(tab) == "4 motions left"
+  expect tab.count(css(".entry")) == 2 and tab.count(css(".awards, .startled")) == 0
+  wait(500ms)
+  expect law(tab) == "GOLD" and allowance(tab) == "3 motions left"
+  expect tab.count(css(".entry")) == 3 and tab.count(css(".awards, .startled")) == 10
+}
+
 test "the session is lost when the motions run out" {
   tab = open_tab("/")
   vote_by_hand(tab, "PORK FORK WORD WORM CORK COOK COOP CLOP PLOP PLOY")

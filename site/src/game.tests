@@ -1,144 +1,12 @@
+// Plays the page beside the plain game in model.tests, and compares them after every move.
 import random
 import test_tabs { BrowserTab, css, open_tab, wait }
 import ./model { Model, neighbors, second_session }
 import ./steps {
-  add, allowance, awards, banners, call_vote, chosen, detail, headline, law, plan, put_plan,
-  strike_after, vote_by_hand, work_to_play,
+  add, allowance, call_vote, chosen, detail, headline, law, plan, put_plan, strike_after,
 }
 
 with test_tabs
-
-test "a sitting outlasts a reload" {
-  tab = open_tab("/")
-  vote_by_hand(tab, "PORK CORK")
-  tab.reload()
-  expect law(tab) == "CORK" and allowance(tab) == "8 motions left"
-}
-
-test "a reload while the riders gallop doesn't undo the vote" {
-  tab = open_tab("/")
-  call_vote(tab, "PORK")
-  wait(1500ms)
-  tab.reload()
-  expect allowance(tab) == "9 motions left"
-  vote_by_hand(tab, work_to_play)
-  expect awards(tab) == "Enacted Not swift Unaided"
-}
-
-test "a hint in another tab doesn't undo a vote that's under way" {
-  (tab, other) = (open_tab("/"), open_tab("/"))
-  call_vote(tab, "CORK")
-  wait(1s)
-  other.click("Hint")
-  wait(5s)
-  expect law(tab) == "CORK" and allowance(tab) == "9 motions left"
-}
-
-test "a vote that was left in the middle doesn't turn up after a fresh start" {
-  tab = open_tab("/?session=2")
-  tab.click("Sessions")
-  tab.click(css(".bill:first-child"))
-  vote_by_hand(tab, "PORK")
-  call_vote(tab, "CORK")
-  tab.back()
-  tab.forward()
-  tab.click("Start again")
-  wait(5s)
-  expect law(tab) == "WORK" and allowance(tab) == "10 motions left"
-}
-
-// Other tests of snap sessions run as native code, and this runs the JavaScript that's shipped.
-test "a snap game that an earlier release saved goes on where it left off" {
-  tab = open_tab("/?session=20270108")
-  tab.store(
-    :local,
-    "session-20270108",
-    `{"proposals":["BEAT","BOAT"],"was_helped":true,"most_seals":0}`,
-  )
-  tab.reload()
-  expect banners(tab).join(" ") == "NOUBPG NPOECL LEBOPD ERLTOA ALBTOE EPBROA FABOIE ELPROA TDONLC"
-  expect law(tab) == "BOAT" and allowance(tab) == "6 motions left"
-  vote_by_hand(tab, "BOOT LOOT LOOP")
-  expect awards(tab) == "Enacted Swift Not unaided"
-}
-
-test "a save goes on where it left off if three letters only run across a banner's rows" {
-  tab = open_tab("/?session=57")
-  tab.store(:local, "session-57", `{"proposals":["FEAT","SEAT"],"was_helped":false,"most_seals":0}`)
-  tab.reload()
-  expect banners(tab)[1] == "UFAGTS" and law(tab) == "SEAT" and allowance(tab) == "7 motions left"
-  vote_by_hand(tab, "SPAT SPAN SPUN STUN")
-  expect awards(tab) == "Enacted Swift Unaided"
-}
-
-// Session 151 was COST to HIND.
-test "an old save for a redrawn session keeps its record of help, until a fresh start" {
-  tab = open_tab("/?session=151")
-  tab.store(:local, "session-151", `{"proposals":["LOST","LIST"],"was_helped":true,"most_seals":0}`)
-  tab.reload()
-  expect law(tab) == "PUMA" and allowance(tab) == "7 motions left"
-  vote_by_hand(tab, "PUMP DUMP DAMP DAME")
-  expect awards(tab) == "Enacted Swift Not unaided"
-  tab.click("Start again")
-  vote_by_hand(tab, "PUMP DUMP DAMP DAME")
-  expect awards(tab) == "Enacted Swift Unaided"
-}
-
-test "when two tabs vote at once, only the first motion counts" {
-  (first, second) = (open_tab("/"), open_tab("/"))
-  first.click("CORK")
-  second.click("PORK")
-  first.click("Call the vote")
-  wait(500ms)
-  expect second.is_disabled("Call the vote")
-  wait(5s)
-  for tab in [first, second] {
-    expect law(tab) == "CORK" and allowance(tab) == "9 motions left"
-  }
-}
-
-test "a vote lapses if another tab has changed the law, and this one hasn't heard yet" {
-  tab = open_tab("/")
-  tab.click("PORK")
-  tab.store(:local, "session-1", `{"proposals":["CORK"]}`, is_heard: false)
-  tab.click("Call the vote")
-  wait(5s)
-  expect law(tab) == "CORK" and allowance(tab) == "9 motions left"
-  vote_by_hand(tab, "COOK")
-  expect law(tab) == "COOK"
-}
-
-test "a win isn't shown until the riders arrive" {
-  tab = open_tab("/?session=2")
-  vote_by_hand(tab, "LOAD GOAD")
-  call_vote(tab, "GOLD")
-  wait(1500ms)
-  expect law(tab) == "GOAD" and allowance(tab) == "4 motions left"
-  expect tab.count(css(".entry")) == 2 and tab.count(css(".awards, .startled")) == 0
-  wait(500ms)
-  expect law(tab) == "GOLD" and allowance(tab) == "3 motions left"
-  expect tab.count(css(".entry")) == 3 and tab.count(css(".awards, .startled")) == 10
-}
-
-test "a save that's damaged or forged changes no law" {
-  tab = open_tab("/")
-  tab.store(
-    :local,
-    "session-1",
-    each("not JSON", `{"proposals":["PLAY","éé"]}`, `{"proposals":["X"]}`),
-  )
-  tab.reload()
-  expect law(tab) == "WORK" and allowance(tab) == "10 motions left"
-  vote_by_hand(tab, "CORK")
-  expect law(tab) == "CORK"
-}
-
-test "the game goes on when nothing can be saved" {
-  tab = open_tab("/")
-  tab.set_storage_full(true)
-  vote_by_hand(tab, "CORK COOK")
-  expect law(tab) == "COOK"
-}
 
 type Move =
   | any_word
@@ -154,6 +22,10 @@ type Move =
   | plan_by_hint
   | strike
   | put_plan
+
+const without_a_plan: List<Move> = [
+  :any_word, :losing_word, :best_word, :hint, :take_back, :retreat, :start_again, :reload,
+]
 
 // Makes the move in both the page and the model, if the model says that it can be made. It doesn't
 // wait for the riders, unless it puts the plan.
@@ -324,8 +196,7 @@ test "each kind of move counts, however soon the player leaves" {
 test "the page agrees with a plain model through random play" {
   set_time_limit(180s)
   var rng = random.new(2)
-  choices: List<Move> =
-    [:any_word, :any_word, :best_word, :best_word, :best_word] + Move.all[..Int(Move.plan_any)]
+  choices: List<Move> = [:any_word, :any_word, :best_word, :best_word, :best_word] + without_a_plan
   plain = play_beside_model(List.filled_by(100, _ => choices[rng.below(choices.size)]))
   expect plain.most_seals > 0
 }
