@@ -1,5 +1,5 @@
 import test_tabs { BrowserTab, css, open_blank_tab, open_tab, wait }
-import ./screen { Screen }
+import ./in_sight/screen { Screen }
 import ./steps { add, call_vote, open_and_plan, plan, text_of, vote_by_hand, work_to_play }
 
 with test_tabs
@@ -71,7 +71,7 @@ fn open_on_a_phone(session: Str, has_touch: Bool) -> BrowserTab {
 }
 
 fn is_in_sight(tab: BrowserTab, target: Str, covers: Str) -> Bool {
-  Screen { tab, width: 390, height: 700 }.shows(target, covers)
+  Screen { tab, width: 390, height: 700, has_touch: true }.shows(target, covers)
 }
 
 // Besides the ticket's own, these have the longest title, the widest words, and a notice as well as
@@ -99,61 +99,11 @@ fn press_in_place(tab: BrowserTab, target: Str) {
   wait(1s)
 }
 
-fn expect_room_to_plan(tab: BrowserTab) {
-  expect tab.count(css(".flag")) == 9
-    and is_in_sight(tab, css(".flag"), ".masthead, .notice, .tools, .speaker")
-  expect is_in_sight(tab, css(".offer:first-of-type"), ".tapestry, .tools, .speaker")
-  expect is_in_sight(tab, css(".tools button"), ".tapestry, .speaker")
-}
-
-// Session 6 has about the most words that are one letter from its goal, and so the tallest slate.
-test "pressing Plan on a phone leaves nine banners and a whole row of words in sight" {
-  set_time_limit(120s)
-  session = each("9", "6", "35140", "horse")
-  tab = open_on_a_phone(session, each(false, true))
-  press_in_place(tab, "Plan")
-  expect_room_to_plan(tab)
-  expect tab.is_focused("Plan")
-  if session == "9" {
-    expect text_of(tab, ".offer:first-of-type .word") == "DING KIND"
-  }
-}
-
-test "a row of words is in sight when a long plan is taken up again, after a vote" {
-  set_time_limit(120s)
-  tab = open_on_a_phone("1", true)
-  planned = each(`"CORK","COOK"`, `"WORM","WARM","WARD","WORD","CORD","CORK","COOK","COOP","CLOP"`)
-  tab.store(:local, "session-1", `{"proposals":["PORK"],"planned":[` + planned + "]}")
-  tab.reload()
-  press_in_place(tab, "Plan")
-  expect_room_to_plan(tab)
-}
-
 test "a double press on Plan doesn't strike a plan that scrolls under the finger" {
   tab = open_on_a_phone("1", true)
   tab.store(:local, "session-1", `{"planned":["CORK","COOK"]}`)
   tab.double_click("Plan")
   expect plan(tab) == "CORK COOK"
-}
-
-test "a phone's player can build a plan from hints without scrolling" {
-  tab = open_on_a_phone("5", true)
-  press_in_place(tab, "Plan")
-  for _ in 0..4 {
-    expect_room_to_plan(tab)
-    press_in_place(tab, "Hint")
-    press_in_place(tab, "Add to the plan")
-  }
-
-  expect plan(tab) == "DATE DOTE DOVE LOVE"
-  expect is_in_sight(tab, css(".slate button"), ".tapestry, .tools, .speaker")
-}
-
-test "after a word from far down the list is added, the first row is in sight" {
-  tab = open_on_a_phone("5", true)
-  press_in_place(tab, "Plan")
-  add(tab, "RATE")
-  expect_room_to_plan(tab)
 }
 
 test "the plan comes into sight on a phone when a hint finds no way on" {

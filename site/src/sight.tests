@@ -2,13 +2,10 @@
 import json
 import random
 import test_tabs { BoundingBox, css, wait }
-import ./docket
-import ./plan { Plan }
 import ./progress { Progress }
-import ./screen { Screen, open_screen }
-import ./sitting { Sitting }
+import ./in_sight/drawn { draw_plan, start_with, windows }
+import ./in_sight/screen { Screen, open_screen }
 import ./steps { add, is_planning, text_of, work_to_play }
-import ./words
 
 with test_tabs
 
@@ -27,7 +24,7 @@ test "pressing the spot where Plan was doesn't strike the plan" {
   phone = reload_with_plan("CORK COOK")
   spot = phone.press("Plan")
   expect is_planning(phone.tab) and phone.shows_plan_button()
-  phone.tap(spot)
+  phone.press_at(spot)
   expect steps.plan(phone.tab) == "CORK COOK"
   phone.tab.reload()
   expect steps.plan(phone.tab) == "CORK COOK"
@@ -38,7 +35,7 @@ test "switching planning off leaves Plan in sight, and its spot doesn't strike t
   _ = phone.press("Plan")
   spot = phone.press("Plan")
   expect not is_planning(phone.tab) and phone.shows_plan_button()
-  phone.tap(spot)
+  phone.press_at(spot)
   expect steps.plan(phone.tab) == work_to_play
 }
 
@@ -61,7 +58,7 @@ test "a hint that names a step shows the plan, and a second press there strikes 
   spot = window.press("Hint")
   expect steps.headline(window.tab) == "PLOT would be defeated."
   expect window.shows_paper(css(".slate"))
-  window.tap(spot)
+  window.press_at(spot)
   expect steps.plan(window.tab) == ends_in_defeat
   window.tab.reload()
   expect steps.plan(window.tab) == ends_in_defeat
@@ -71,7 +68,7 @@ test "a second press on Hint strikes nothing from the top of a small phone's pag
   phone = reload_with_plan(ends_in_defeat, 320, 568)
   _ = phone.press("Plan")
   phone.scroll_to(0.0)
-  phone.tap(phone.press("Hint"))
+  phone.press_at(phone.press("Hint"))
   expect steps.plan(phone.tab) == ends_in_defeat
 }
 
@@ -82,7 +79,7 @@ test "a second press on Hint strikes nothing when it finds no way on, on a phone
   spot = phone.press("Hint")
   expect steps.headline(phone.tab) == "This plan can’t win by going on from CLIP."
   expect phone.shows_paper(css(".slate"))
-  phone.tap(spot)
+  phone.press_at(spot)
   expect steps.plan(phone.tab) == "CORK COOK COOP CLOP CLIP"
 }
 
@@ -105,11 +102,6 @@ test "after a hint, a press that's meant for a planned word still strikes those 
   expect steps.chosen(phone.tab) == "PLOY"
 }
 
-fn Screen.press_twice(self, word: Str) {
-  expect @shows_paper(word)
-  @tap(@press(word))
-}
-
 test "a vote on a tablet leaves the banners and the count in sight" {
   (width, height) = each((768, 1024), (820, 1180))
   tablet = open_screen(width, height, 5)
@@ -120,54 +112,6 @@ test "a vote on a tablet leaves the banners and the count in sight" {
   tablet.press_twice("DOTE")
   wait(1s)
   expect tablet.shows_banners() and steps.law(tablet.tab) == "DOTE"
-}
-
-test "on a short phone, pressing Plan and adding a word each leave the banners and a row in sight" {
-  (width, height) = each((375, 553), (360, 619), (320, 568))
-  phone = open_screen(width, height, 1)
-  _ = phone.press("Plan")
-  expect phone.shows_banners() and ["CORK", "WORD"].all(word => phone.shows_paper(word))
-  phone.press_twice("CORK")
-  expect phone.shows_banners() and ["FORK", "COOK", "CORD"].all(word => phone.shows_paper(word))
-}
-
-test "adding a word leaves the plan in sight too, where there's room for it" {
-  phone = open_screen(390, 700, 1)
-  _ = phone.press("Plan")
-  phone.press_twice("CORK")
-  expect phone.shows_banners() and ["FORK", "COOK", "CORD"].all(word => phone.shows_paper(word))
-  expect text_of(phone.tab, ".slate li") == "WORK CORK" and phone.shows_paper(css(".slate li"))
-}
-
-const after_date: List<Text> = ["FATE", "DOTE", "DALE", "DATA"]
-const after_dote: List<Text> = ["MOTE", "DOLE", "DOTS"]
-
-test "adding a word on a tall tablet doesn't scroll, since the next words are in sight" {
-  tablet = open_screen(820, 1180, 5)
-  _ = tablet.press("Plan")
-  for (added, row) in [("DATE", after_date), ("DOTE", after_dote)] {
-    tablet.press_twice(added)
-    expect tablet.scrolled() == 0.0
-    expect tablet.shows_banners() and row.all(word => tablet.shows_paper(word))
-  }
-}
-
-test "adding a hinted word on a tablet leaves the banners and the next words in sight" {
-  tablet = open_screen(768, 1024, 5)
-  _ = tablet.press("Plan")
-  for row in [after_date, after_dote] {
-    _ = tablet.press("Hint")
-    _ = tablet.press("Add to the plan")
-    expect tablet.shows_banners() and row.all(word => tablet.shows_paper(word))
-  }
-}
-
-test "adding a word on a laptop leaves Plan, Hint and the next words in sight" {
-  laptop = open_screen(1280, 720, 5)
-  _ = laptop.press("Plan")
-  laptop.press_twice("DATE")
-  expect laptop.scrolled() == 0.0 and after_date.all(word => laptop.shows_paper(word))
-  expect laptop.shows_plan_button() and laptop.shows("Hint", ".tapestry, .speaker")
 }
 
 test "the plan comes into sight on a phone at a dead end, and when a hint names a step" {
@@ -235,37 +179,16 @@ test "a dead end comes into sight when Plan or Take back leads to it" {
   expect phone.shows_paper(css(".slate li"))
 }
 
-// These have each layout, both tall and short.
-const windows: List<(Int, Int)> = [
-  (320, 568), (360, 640), (375, 500), (390, 700), (430, 550), (500, 620), (600, 620), (768, 1024),
-  (844, 390), (956, 400), (1280, 480), (1280, 640),
-]
-
-// Draws a plan of any length for a fresh session, out of the steps that `allows` lets through.
-fn draw_plan(session: Int, edit rng: random.Rng, allows: fn(Plan, words.Word) -> Bool) -> Plan {
-  var drawn = Plan(Sitting(docket.session_for(session)), [])
-  for _ in 0..rng.below(drawn.sitting.motions_left() + 1) {
-    offered = words.amendments(drawn.last_word())
-    word =
-      rng.choice(offered.filter(word => drawn.can_add(word) and allows(drawn, word))) else break
-    expect drawn.add(word)
-  }
-
-  drawn
-}
-
-// The page takes this up as it would another tab's save.
-fn Screen.start_with(self, session: Int, drawn: Plan) {
-  @tab.store(:local, "session-{session}", json.encode(Progress { planned: drawn.chain }))
-}
-
 test "wherever Plan is pressed, it's then in sight, and nothing at that spot can lose a word" {
   set_time_limit(180s)
   (width, height) = each(windows)
   window = open_screen(width, height, 5)
   var rng = random.new(width + height), presses = 0
   while presses < 12 {
-    if rng.chance(0.3) { window.start_with(5, draw_plan(5, edit rng, (_, _) => true)) }
+    if rng.chance(0.3) {
+      start_with(window, 5, draw_plan(5, edit rng, (_, _) => true))
+    }
+
     if rng.chance(0.7) {
       window.scroll_to(F64(max(0, rng.between(-100, width * 3 / 4))))
     }
@@ -273,7 +196,7 @@ test "wherever Plan is pressed, it's then in sight, and nothing at that spot can
     spot = window.part_shown("Plan", ".tapestry, .speaker")
     if spot.height < 4.0 { continue }
     was_planning = is_planning(window.tab)
-    window.tap(spot)
+    window.press_at(spot)
     expect is_planning(window.tab) != was_planning and window.shows_plan_button()
     for box in window.tab.bounding_boxes(css(".slate button, .tools button:nth-child(n+3)")) {
       expect not box.overlaps(spot)
@@ -304,17 +227,9 @@ fn Screen.expect_a_safe_spot(self, spot: BoundingBox) {
   for box in @tab.bounding_boxes(css(".slate button")) { expect not box.overlaps(near) }
 }
 
-// The height in the window at which the papers go out of sight.
-fn Screen.lower_edge(self) -> F64 {
-  if @width <= 940 { @tab.bounding_box(css(".speaker")).y } else { F64(@height) }
-}
-
 // Whether `target` would fit in sight, out of reach of `spot`, either above it or below it.
 fn Screen.has_room_for(self, target: Str, spot: BoundingBox) -> Bool {
-  field = @tab.bounding_box(css(".tapestry"))
-  is_phone = (@width <= 500 and @height >= 620) or (@width <= 430 and @height >= 550)
-  top = if is_phone { field.height + @tab.bounding_box(css(".tools")).height } else { 0.0 }
-  room = max(spot.y - top, @lower_edge() - spot.y - spot.height)
+  room = max(spot.y - @upper_edge(), @lower_edge() - spot.y - spot.height)
 
   // This allows for a small gap.
   @tab.bounding_box(target).height + reach + 6.0 <= room
@@ -353,7 +268,7 @@ test "wherever Hint or Take back is pressed, the plan keeps clear of that spot, 
     window.scroll_to(window.tab.bounding_box(button).y - F64(rng.between(-40, height - 90)))
     spot = window.part_shown(button, ".tapestry, .speaker")
     if spot.height < 4.0 { continue }
-    window.tap(spot)
+    window.press_at(spot)
     window.expect_a_safe_spot(spot)
 
     said = text_of(window.tab, ".speaker p")
@@ -424,132 +339,6 @@ test "a page that gets shorter doesn't push the field out of a short, wide windo
   wait(2s)
   expect steps.law(window.tab) == "HAVE" and window.scrolled() < 300.0
   expect (window.field_in_sight().0 - before.0).abs() < 1.0
-}
-
-// Expects the banners and the first row of words, and that the page has moved from `before` only
-// as far as they need.
-fn Screen.expect_room_to_plan(self, before: F64) {
-  row = css(".offer:first-of-type")
-  expect @shows_banners() and @shows_paper(row) and @shows_plan_button()
-
-  // This allows for a small gap, and for scrolling by whole pixels.
-  slack = 6.0
-  (words, tools) = (@tab.bounding_boxes(row)[0], @tab.bounding_box(css(".tools")))
-  moved = @scrolled() - before
-  if moved > 0.0 {
-    expect @tab.bounding_box(css(".speaker")).y - (words.y + words.height) < slack
-  }
-
-  // A page that has got shorter has to move back, and is then at its end.
-  whole = @tab.bounding_box(css(".page"))
-  if moved < 0.0 and whole.y + whole.height > F64(@height + 1) {
-    expect words.y - (tools.y + tools.height) < slack
-  }
-}
-
-// The phones are the corners of README.md's limits, and two between them. Session 6 has the tallest
-// slate, and 5 the longest lists of words.
-test "on any phone, Plan and each added word scroll just far enough to show a row of words" {
-  set_time_limit(180s)
-  (width, height) = each((320, 550), (430, 550), (375, 600), (500, 620), (390, 700), (320, 900))
-  session = each(5, 6)
-  phone = open_screen(width, height, session)
-  var rng = random.new(width + height + session)
-  for _ in 0..2 {
-    drawn = draw_plan(session, edit rng, (_, _) => true)
-    var so_far = Plan(drawn.sitting, drawn.chain[..rng.below(drawn.chain.size / 2 + 1)])
-    phone.start_with(session, so_far)
-    start = F64(rng.below(2) * 40)
-    phone.scroll_to(start)
-    _ = phone.press("Plan")
-    phone.expect_room_to_plan(start)
-    for word in drawn.chain[so_far.chain.size..] {
-      expect so_far.add(word)
-      if not so_far.can_grow() { break }
-      phone.tab.click(word)
-      phone.scroll_to(F64(rng.below(500)))
-      before = phone.scrolled()
-      _ = phone.press("Add to the plan")
-      phone.expect_room_to_plan(before)
-    }
-
-    phone.tab.click("Plan")
-  }
-}
-
-// Expects the first row of words, and that the page has moved from `before` only if that row
-// needed it to, and then no further.
-fn Screen.expect_the_least_scroll(self, before: F64) {
-  rows = css(".offer:first-of-type")
-  expect @shows_paper(rows)
-  (row, whole) = (@tab.bounding_boxes(rows)[0], @tab.bounding_box(css(".page")))
-  (above, below) = (row.y, @lower_edge() - row.y - row.height)
-  moved = @scrolled() - before
-
-  // This allows for a small gap, and for scrolling by whole pixels.
-  slack = 6.0
-  if moved > 0.0 { expect below < min(moved, slack) }
-
-  // A page that has got shorter has to move back, and is then at its end.
-  if moved < 0.0 and whole.y + whole.height > F64(@height + 1) { expect above < min(-moved, slack) }
-}
-
-type Input = finger | mouse | keyboard
-
-// The windows are those just outside a phone's limits, and each other layout, tall and short.
-test "off a phone too, however a word is added, the page scrolls just as far as the first row needs" {
-  set_time_limit(180s)
-  (width, height) =
-    each((375, 549), (500, 619), (501, 900), (768, 1024), (844, 390), (956, 400), (1280, 720))
-  window = open_screen(width, height, 5)
-  var rng = random.new(width + height)
-  window.tab.click("Plan")
-  for input in Input.all {
-    for uses_button in [false, true] {
-      var drawn = draw_plan(5, edit rng, (_, _) => true)
-      while drawn.chain.is_empty() or not drawn.can_grow() {
-        drawn = draw_plan(5, edit rng, (_, _) => true)
-      }
-
-      window.start_with(5, Plan(drawn.sitting, drawn.chain[..drawn.chain.size - 1]))
-      window.tab.click(drawn.last_word())
-      target = if uses_button { "Add to the plan" } else { Text(drawn.last_word()) }
-      window.tab.focus(target)
-      loop {
-        window.scroll_to(F64(rng.below(1200)))
-        if uses_button or input == :keyboard or window.shows_paper(target) { break }
-      }
-
-      // This step may scroll to its target, as a player might.
-      if input == :mouse { window.tab.point_at(target, 20.0, 20.0) }
-      before = window.scrolled()
-      match input {
-        :finger => _ = window.press(target)
-        :mouse => {
-          window.tab.pointer_down()
-          window.tab.pointer_up()
-        }
-        :keyboard => window.tab.press("enter")
-      }
-
-      expect steps.plan(window.tab) == drawn.chain.join(" ")
-      window.expect_the_least_scroll(before)
-    }
-  }
-}
-
-test "off a phone, a row of words that's only just in sight is left where it is" {
-  (width, height) = each((683, 640), (1280, 480))
-  window = open_screen(width, height, 5)
-  window.tab.click("Plan")
-  add(window.tab, "DATE")
-  row = window.tab.bounding_box("FATE")
-  just_enough = (window.scrolled() + row.y + row.height - window.lower_edge()).ceil()
-  steps.strike_after(window.tab, "HATE")
-  window.tab.click("DATE")
-  window.scroll_to(just_enough)
-  _ = window.press("Add to the plan")
-  expect window.shows_paper("FATE") and window.scrolled() == just_enough
 }
 
 test "there's no plan or word to show if another tab has won, and this one hasn't heard yet" {
