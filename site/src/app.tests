@@ -92,37 +92,6 @@ test "a phone opens on nine legible banners and two whole rows of words" {
   }
 }
 
-// A click would scroll to its target, so this first checks that there's no need to.
-fn press_in_place(tab: BrowserTab, target: Str) {
-  expect is_in_sight(tab, target, ".tapestry")
-  tab.click(target)
-  wait(1s)
-}
-
-test "a double press on Plan doesn't strike a plan that scrolls under the finger" {
-  tab = open_on_a_phone("1", true)
-  tab.store(:local, "session-1", `{"planned":["CORK","COOK"]}`)
-  tab.double_click("Plan")
-  expect plan(tab) == "CORK COOK"
-}
-
-test "the plan comes into sight on a phone when a hint finds no way on" {
-  tab = open_on_a_phone("5", true)
-  press_in_place(tab, "Plan")
-  add(tab, "HAVE")
-  press_in_place(tab, "Hint")
-  expect is_in_sight(tab, css(".slate button"), ".tapestry, .tools, .speaker")
-}
-
-test "a finished plan comes into sight on a phone, and so does Stop once it's put" {
-  tab = open_on_a_phone("1", true)
-  tab.click("Plan")
-  add(tab, work_to_play)
-  expect is_in_sight(tab, css(".slate button"), ".tapestry, .tools, .speaker")
-  tab.click("Put the plan")
-  expect is_in_sight(tab, "Stop", ".tapestry") and is_in_sight(tab, css(".flag"), ".speaker")
-}
-
 test "a word that's reached by Tab isn't behind the Speaker in a small window" {
   tab = open_tab("/?session=5")
   tab.resize(800, 600)

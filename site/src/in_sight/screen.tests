@@ -2,6 +2,7 @@
 // would scroll to its target, and these don't. They measure the page by sums of their own, so that
 // a slip in the page's can't hide.
 import test_tabs { BoundingBox, BrowserTab, css, open_blank_tab, wait }
+import ../steps { add }
 
 // This session's address opens No. 1, under a notice that takes some of the room.
 pub const no_such_session = 0
@@ -16,6 +17,18 @@ pub fn open_screen(width: Int, height: Int, session: Int, has_touch: Bool = true
   tab.set_frame_rate(10)
   tab.visit("/?session={session}")
   Screen { tab, width, height, has_touch }
+}
+
+// Plans the words in session 1, and reloads, which switches planning off.
+pub fn reload_with_plan(planned: Str, width: Int = 390, height: Int = 700) -> Screen {
+  window = open_screen(width, height, 1)
+  window.tab.click("Plan")
+  add(window.tab, planned)
+  window.tab.reload()
+
+  // The browser goes back to where the page was scrolled.
+  window.scroll_to(0.0)
+  window
 }
 
 // These sizes are from README.md.
