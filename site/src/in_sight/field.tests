@@ -1,23 +1,11 @@
-// Tests of what each press leaves in sight.
+// Whatever part of the field is in sight when a vote is called stays in sight.
 import random
-import test_tabs { BoundingBox, css, wait }
-import ./in_sight/drawn { draw_plan, start_with, windows }
-import ./in_sight/screen { Screen, open_screen }
-import ./steps { add, is_planning, text_of, work_to_play }
+import test_tabs { css, wait }
+import ../steps { add, call_vote, text_of, vote_by_hand }
+import ./drawn { windows }
+import ./screen { Screen, open_screen }
 
 with test_tabs
-
-test "a vote on a tablet leaves the banners and the count in sight" {
-  (width, height) = each((768, 1024), (820, 1180))
-  tablet = open_screen(width, height, 5)
-  tablet.press_twice("DATE")
-  wait(1s)
-  expect tablet.shows_banners() and tablet.shows(css(".side"), ".speaker")
-  expect text_of(tablet.tab, ".side") == "NOES 4 AYES 5"
-  tablet.press_twice("DOTE")
-  wait(1s)
-  expect tablet.shows_banners() and steps.law(tablet.tab) == "DOTE"
-}
 
 // The part of the field that's in sight, from and to so many pixels below its top.
 fn Screen.field_in_sight(self) -> (F64, F64) {
@@ -39,6 +27,25 @@ fn Screen.expect_a_steady_field(self, target: Str, votes: Int, edit rng: random.
     // The browser scrolls by whole pixels.
     expect from == to or (now_from <= from + 1.0 and now_to >= to - 1.0)
   }
+}
+
+test "a vote on a tablet leaves the banners and the count in sight, and a win moves nothing" {
+  set_time_limit(120s)
+  (width, height) = each((768, 1024), (820, 1180))
+  tablet = open_screen(width, height, 5, has_touch: each(true, false))
+  tablet.press_twice("DATE")
+  wait(1s)
+  expect tablet.shows_banners() and tablet.shows(css(".side"), ".speaker")
+  expect text_of(tablet.tab, ".side") == "NOES 4 AYES 5"
+  tablet.press_twice("DOTE")
+  wait(1s)
+  expect tablet.shows_banners() and steps.law(tablet.tab) == "DOTE"
+  vote_by_hand(tablet.tab, "DOVE")
+  call_vote(tablet.tab, "LOVE")
+  before = tablet.tab.bounding_box(css(".tapestry"))
+  wait(2s)
+  expect tablet.tab.is_focused(css(".speaker"))
+  expect tablet.tab.bounding_box(css(".tapestry")) == before
 }
 
 // GATE is defeated, and the rest carry.
