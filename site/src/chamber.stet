@@ -49,7 +49,7 @@ view Speaker(play: game, number: docket.Number) {
       >
         "Add to the plan"
       </button>
-      :undecided if play.hint is none and play.scene is :divided(_) => {
+      :undecided if not play.is_goal_in_reach and play.scene is :divided(_) => {
         <button class="primary" on.click={play.retreat()}>
           "Take back {play.sitting.motions_astray()}"
         </button>

@@ -29,9 +29,12 @@ pub helper game(number: docket.Number) {
   pub live sitting = @shown.sitting(@session)
   pub live plan = @shown.plan(@session)
   pub live seals = @shown.seals(@session)
-  pub live hint = @sitting.best_word()
   pub live has_begun = not @sitting.motions.is_empty()
   pub live can_start_again = @has_begun or @shown.was_helped or not @plan.chain.is_empty()
+
+  // These share one search, which `Sitting.is_goal_in_reach` would make a second time.
+  live hint = @sitting.best_word()
+  pub live is_goal_in_reach = @hint is not none
 
   // Another tab may finish the game while this one is planning.
   pub live is_planning = @wants_to_plan and @sitting.outcome() == :undecided
@@ -46,7 +49,7 @@ pub helper game(number: docket.Number) {
   pub live can_take_hint = if @is_planning and not @plan.chain.is_empty() {
     @plan.can_grow()
   } else {
-    @hint is not none
+    @is_goal_in_reach
   }
 
   // Choosing a word a second time calls its vote or plans it, which saves a trip across the page.
@@ -63,7 +66,7 @@ pub helper game(number: docket.Number) {
     @wants_to_plan = not @is_planning
     drop_business()
     sight.show_plan_button()
-    if @is_planning { sight.make_room_to_plan(with_plan: @plan.is_at_dead_end()) }
+    if @is_planning { sight.make_room_to_plan(with_plan: @plan.obstacle() == :dead_end) }
   }
 
   pub fn add_to_plan() {
@@ -72,16 +75,20 @@ pub helper game(number: docket.Number) {
     @saved.change(it => it.add_to_plan(current, step))
     clear_business()
 
-    if @plan.is_full() or @plan.reaches_goal() {
-      // On a phone, this brings a finished plan and its button back into sight.
-      Window.focus("slate")
-      sight.show_plan(above_all: :put_button)
-    } else if @plan.is_at_dead_end() {
-      Window.focus("slate")
-      sight.show_plan(above_all: :planned_words)
-    } else {
-      Window.focus("desk")
-      sight.show_first_row()
+    match @plan.obstacle() {
+      some(:at_goal | :full) => {
+        // On a phone, this brings a finished plan and its button back into sight.
+        Window.focus("slate")
+        sight.show_plan(above_all: :put_button)
+      }
+      some(:dead_end) => {
+        Window.focus("slate")
+        sight.show_plan(above_all: :planned_words)
+      }
+      none => {
+        Window.focus("desk")
+        sight.show_first_row()
+      }
     }
   }
 
@@ -172,7 +179,7 @@ pub helper game(number: docket.Number) {
     drop_business()
     current = copy @session
     @saved.change(it => it.take_back(current))
-    if @is_planning and @plan.is_at_dead_end() { sight.show_plan_clear_of(:take_back_button) }
+    if @is_planning and @plan.obstacle() == :dead_end { sight.show_plan_clear_of(:take_back_button) }
   }
 
   // Goes back to the latest point from which the goal could still be reached.

@@ -17,6 +17,12 @@ pub type Plan { pub readonly sitting: Sitting, pub readonly chain: List<Word> }
     not @sitting.has_defeated(Motion { law: word_before(@sitting, @chain, i), word })
   }
 
+// Why no word can be added to a plan.
+pub type Obstacle =
+  | at_goal
+  | full      // It takes every motion that's left.
+  | dead_end  // It's unfinished, but each next word would repeat one, or has been defeated.
+
 spec fn word_before(sitting: Sitting, chain: [Word], i: Int) -> Word {
   if 0 < i <= chain.size { chain[i - 1] } else { sitting.law() }
 }
@@ -55,7 +61,7 @@ pub fn Plan.new(sitting: Sitting, wanted: [Text]) -> Plan {
 // The word that the next one has to amend.
 pub fn Plan.last_word(self) -> Word { @chain.last() else @sitting.law() }
 
-pub fn Plan.is_full(self) -> Bool { @chain.size >= @sitting.motions_left() }
+fn Plan.is_full(self) -> Bool { @chain.size >= @sitting.motions_left() }
 pub fn Plan.reaches_goal(self) -> Bool { @last_word() == @sitting.session.goal }
 
 // The law counts, since it's at the plan's head.
@@ -81,8 +87,18 @@ pub fn Plan.can_grow(self) -> Bool {
   words.amendments(@last_word()).any(word => @can_add(word))
 }
 
-// Whether the plan is unfinished, though no word can be added.
-pub fn Plan.is_at_dead_end(self) -> Bool { not (@reaches_goal() or @is_full() or @can_grow()) }
+// Returns none if the plan can grow.
+pub fn Plan.obstacle(self) -> Obstacle? {
+  spec is_at_goal = word_before(@sitting, @chain, @chain.size) == @sitting.session.goal
+  claim (result is none) == any word: Word { @can_add(word) }
+  claim (result == :at_goal) == is_at_goal
+  claim (result == :full)
+    == (not is_at_goal and @sitting.motions.size + @chain.size == @sitting.session.allotted)
+
+  if @reaches_goal() { return :at_goal }
+  if @is_full() { return :full }
+  if @can_grow() { none } else { :dead_end }
+}
 
 // Returns false if the word can't be added.
 pub fn Plan.add(edit self, word: Word) -> Bool {
@@ -147,6 +163,7 @@ pub fn Plan.first_defeat(self) -> Word? {
 // Returns the next word of a shortest winning chain that the plan could go on with, if there is
 // one and no step that's already planned would be defeated.
 pub fn Plan.best_word(self) -> Word? {
+  // In particular, it never leads the player on with a plan that's bound to fail.
   claim (result is not none)
     == (@would_carry() and not @reaches_goal() and any rest: List<Word> { @can_win_by(rest) })
   claim if result is some(word) {
@@ -160,8 +177,6 @@ pub fn Plan.best_word(self) -> Word? {
     @can_add(word) and @sitting.session.house.carries(@last_word(), word)
   }
 
-  // Nor does it lead the player on with a plan that's bound to fail.
-  claim if result is not none { @would_carry() }
   claim never panics
 
   if @chain.is_empty() {
@@ -251,7 +266,7 @@ pub fn Plan.goes_on_after(self, motion: Motion) -> Bool {
         and not @chain.is_empty())
   }
 
-  @sitting.law() == motion.word and @sitting.best_word() is not none and not @chain.is_empty()
+  @sitting.law() == motion.word and @sitting.is_goal_in_reach() and not @chain.is_empty()
 }
 
 // When a plan's first vote carries, all the rest of it is left, so its votes are called in order.
@@ -282,7 +297,7 @@ pub proof fn adding_gives_no_vote_away(plan: Plan, other: Plan, word: Word) {
   require plan.sitting.session.goal == other.sitting.session.goal
   require plan.sitting.session.allotted == other.sitting.session.allotted
   claim plan.can_add(word) == other.can_add(word)
-  claim plan.can_grow() == other.can_grow() and plan.is_at_dead_end() == other.is_at_dead_end()
+  claim plan.can_grow() == other.can_grow() and plan.obstacle() == other.obstacle()
 
   prove every next: Word { plan.can_add(next) == other.can_add(next) }
 }

@@ -39,6 +39,13 @@ test "nothing can be planned once a sitting is won or lost" {
   expect planned("GOLD", proposals: "HEAD HEAD HEAD LOAD GOAD").chain == []
 }
 
+test "a plan that can't grow says why, and the goal comes before the motions" {
+  expect planned("LOAD").obstacle() is none
+  expect planned("LOAD ROAD TOAD GOAD GOLD").obstacle() == :at_goal
+  expect planned("LOAD ROAD TOAD GOAD GOAL").obstacle() == :full
+  expect Plan(Sitting(docket.session_for(5)), listed("DATE DATA")).obstacle() == :dead_end
+}
+
 test "striking keeps the word that was pressed, and those before it" {
   (word, kept) =
     each(("LEAD", ""), ("LOAD", "LOAD"), ("GOAD", "LOAD ROAD GOAD"), ("HEAD", "LOAD ROAD GOAD"))

@@ -178,6 +178,13 @@ pub fn Sitting.best_word(self) -> Word? {
   chain.get(1)
 }
 
+// Whether the sitting isn't won yet, but still can be.
+pub fn Sitting.is_goal_in_reach(self) -> Bool {
+  claim result == (@outcome() != :won and @was_winnable_at(@motions.size))
+
+  @best_word() is not none
+}
+
 // Returns how many motions have to be taken back before the sitting can be won.
 pub fn Sitting.motions_astray(self) -> Int {
   claim 0 <= result <= @motions.size and @was_winnable_at(@motions.size - result)
@@ -185,7 +192,7 @@ pub fn Sitting.motions_astray(self) -> Int {
   claim terminates
 
   var earlier = copy self
-  while earlier.outcome() != :won and earlier.best_word() is none {
+  while earlier.outcome() != :won and not earlier.is_goal_in_reach() {
     invariant identical(earlier.session, @session) and earlier.motions.is_prefix_of(@motions)
     invariant every count in earlier.motions.size + 1..=@motions.size {
       not @was_winnable_at(count)

@@ -47,10 +47,10 @@ pub fn ruling(plan: Plan, scene: Scene, is_putting: Bool) -> Ruling {
     }
     :stumped => Ruling {
       headline: "This plan can’t win by going on from {plan.last_word()}.",
-      detail: if sitting.best_word() is none {
-        outlook(sitting)
-      } else {
+      detail: if sitting.is_goal_in_reach() {
         "Press an earlier word in the plan to strike those after it, and try another way."
+      } else {
+        outlook(sitting)
       },
     }
   }
@@ -66,21 +66,17 @@ fn what_to_plan(plan: Plan) -> Text {
   // The Speaker asks for a word just when there's one to choose.
   claim result.starts_with("Choose a word") == any word: Word { plan.can_add(word) }
 
-  if plan.reaches_goal() {
-    return "Nothing can follow the goal. Put the plan to see how they vote."
+  obstacle = plan.obstacle()
+    else return "Choose a word to follow {plan.last_word()}. Planning calls no vote and uses no motion."
+  match obstacle {
+    :at_goal => "Nothing can follow the goal. Put the plan to see how they vote."
+    :full => "The plan takes every motion that’s left, so nothing more can be added."
+    :dead_end => {
+      // With nothing planned, it's the law that has had each of its amendments defeated.
+      way_out = if plan.chain.is_empty() { outlook(plan.sitting) } else { how_to_strike }
+      "Nothing can follow {plan.last_word()}. {way_out}"
+    }
   }
-
-  if plan.is_full() {
-    return "The plan takes every motion that’s left, so nothing more can be added."
-  }
-
-  if plan.is_at_dead_end() {
-    // With nothing planned, it's the law that has had each of its amendments defeated.
-    way_out = if plan.chain.is_empty() { outlook(plan.sitting) } else { how_to_strike }
-    return "Nothing can follow {plan.last_word()}. {way_out}"
-  }
-
-  "Choose a word to follow {plan.last_word()}. Planning calls no vote and uses no motion."
 }
 
 fn verdict(sitting: Sitting, motion: Motion) -> Ruling {

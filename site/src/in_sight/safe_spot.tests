@@ -46,7 +46,7 @@ fn Screen.has_room_for(self, target: Str, spot: BoundingBox) -> Bool {
 fn draw_game(edit rng: random.Rng) -> Progress {
   loop {
     drawn = draw_plan(1, edit rng, (_, word) => word != "WORN")
-    if not (drawn.is_at_dead_end() or rng.chance(0.05)) { continue }
+    if not (drawn.obstacle() == :dead_end or rng.chance(0.05)) { continue }
     if drawn.chain.first() == "CORK" {
       return Progress { proposals: ["CORK"], planned: drawn.chain[1..].map(word => Text(word)) }
     }
