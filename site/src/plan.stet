@@ -1,8 +1,11 @@
-// A plan is a chain of words that the player means to put to the house.
+// A plan is a chain of words that the player means to put to the house. This file has its rules,
+// and its parts have the search for a hint and the longer proofs.
 import ./ladder
 import ./session { is_shortest_chain, is_winning_chain }
 import ./sitting { Motion, Sitting }
 import ./words { Word }
+
+part plan/hints, plan/hint_proofs, plan/putting_proofs
 
 // `chain` leaves out the law, which is at its head.
 pub type Plan { pub readonly sitting: Sitting, pub readonly chain: List<Word> }
@@ -111,111 +114,6 @@ pub fn Plan.add(edit self, word: Word) -> Bool {
   true
 }
 
-// Whether `rest` wins from the plan's last word, without going back through the law or the plan.
-spec fn Plan.is_way_on(self, rest: [Word]) -> Bool {
-  last = word_before(@sitting, @chain, @chain.size)
-  is_winning_chain(@sitting.session.house, rest, last, @sitting.session.goal)
-    and every i in 1..rest.size { rest[i] != @sitting.law() and not @chain.has(rest[i]) }
-}
-
-spec fn Plan.can_win_by(self, rest: [Word]) -> Bool {
-  @is_way_on(rest)
-    and @sitting.motions.size + @chain.size + rest.size - 1 <= @sitting.session.allotted
-}
-
-spec fn Plan.is_best_way_on(self, rest: [Word]) -> Bool {
-  @can_win_by(rest) and every other: List<Word> {
-    if @can_win_by(other) { rest.size <= other.size }
-  }
-}
-
-// Whether each step that's planned would carry.
-spec fn Plan.would_carry(self) -> Bool {
-  every i, word in @chain {
-    @sitting.session.house.carries(word_before(@sitting, @chain, i), word)
-  }
-}
-
-// Returns the first planned word whose vote would be lost. That gives a vote away, so only a hint
-// may tell of it.
-pub fn Plan.first_defeat(self) -> Word? {
-  claim (result is none) == @would_carry()
-  claim every i, word in @chain {
-    if result == word {
-      not @sitting.session.house.carries(word_before(@sitting, @chain, i), word)
-        and every earlier in 0..i {
-          @sitting.session.house.carries(word_before(@sitting, @chain, earlier), @chain[earlier])
-        }
-    }
-  }
-
-  claim if result is some(word) { @chain.has(word) }
-
-  var law = @sitting.law()
-  for word in @chain {
-    if not @sitting.session.house.carries(law, word) { return word }
-    law = word
-  }
-
-  none
-}
-
-// Returns the next word of a shortest winning chain that the plan could go on with, if there is
-// one and no step that's already planned would be defeated.
-pub fn Plan.best_word(self) -> Word? {
-  // In particular, it never leads the player on with a plan that's bound to fail.
-  claim (result is not none)
-    == (@would_carry() and not @reaches_goal() and any rest: List<Word> { @can_win_by(rest) })
-  claim if result is some(word) {
-    any rest: List<Word> { @is_best_way_on(rest) and rest.get(1) == word }
-  }
-
-  claim if @chain.is_empty() { result == @sitting.best_word() }
-
-  // A hint never does harm: the word can be added, and its vote would carry.
-  claim if result is some(word) {
-    @can_add(word) and @sitting.session.house.carries(@last_word(), word)
-  }
-
-  claim never panics
-
-  if @chain.is_empty() {
-    prove every shortest: List<Word> {
-      if is_shortest_chain(
-        @sitting.session.house,
-        shortest,
-        @sitting.law(),
-        @sitting.session.goal,
-      ) {
-        shortest.all_distinct(word => word)
-      }
-    } by {
-      session.no_word_twice(@sitting.session.house, shortest, @sitting.law(), @sitting.session.goal)
-    }
-
-    return @sitting.best_word()
-  }
-
-  if @first_defeat() is not none { return none }
-  rest = try @shortest_way_on()
-  if rest.size - 1 > @sitting.motions_left() - @chain.size { return none }
-  prove @can_win_by(rest)
-  rest.get(1)
-}
-
-fn Plan.shortest_way_on(self) -> List<Word>? {
-  claim if result is some(rest) { @is_way_on(rest) }
-  claim every other: List<Word> {
-    if @is_way_on(other) { result is some(rest) and rest.size <= other.size }
-  }
-
-  claim never panics
-
-  house = @sitting.session.house
-  reach = ladder.explore(@last_word(), (from, to) => house.carries(from, to) and not @has(to))
-  reach.chain_to(@sitting.session.goal)
-}
-
 // Does nothing unless `word` is the law or is in the plan.
 pub fn Plan.strike_after(edit self, word: Word) {
   claim @chain.is_prefix_of(old @chain) and identical(@sitting, old @sitting)
@@ -269,26 +167,6 @@ pub fn Plan.goes_on_after(self, motion: Motion) -> Bool {
   @sitting.law() == motion.word and @sitting.is_goal_in_reach() and not @chain.is_empty()
 }
 
-// When a plan's first vote carries, all the rest of it is left, so its votes are called in order.
-pub proof fn carrying_leaves_the_rest(plan: Plan, later: Sitting) {
-  require plan.chain.size > 0 and later.law() == plan.chain[0]
-  require identical(later.session, plan.sitting.session)
-  require later.motions
-    == plan.sitting.motions + [Motion { law: plan.sitting.law(), word: plan.chain[0] }]
-  claim if plan.after_motion(later) returns rest { rest.chain == plan.chain[1..] }
-
-  prove every motion: Motion {
-    if later.has_defeated(motion) { plan.sitting.has_defeated(motion) }
-  }
-
-  rest = plan.after_motion(later)
-  prove rest.is_cut_from(plan.chain[1..])
-  next = plan.chain.get(rest.chain.size + 1) else return
-  prove rest.last_word() == plan.chain[rest.chain.size]
-  prove not rest.chain.has(next)
-  prove rest.can_add(next)
-}
-
 // The rule for adding a word never consults the banners. If two houses have the same minutes, it
 // gives the same answer in both, however they'd vote.
 pub proof fn adding_gives_no_vote_away(plan: Plan, other: Plan, word: Word) {
@@ -300,139 +178,4 @@ pub proof fn adding_gives_no_vote_away(plan: Plan, other: Plan, word: Word) {
   claim plan.can_grow() == other.can_grow() and plan.obstacle() == other.obstacle()
 
   prove every next: Word { plan.can_add(next) == other.can_add(next) }
-}
-
-proof fn the_rest_is_a_way_on(plan: Plan, rest: [Word], longer: Plan) {
-  require plan.is_best_way_on(rest) and rest.size > 1
-  require identical(longer.sitting, plan.sitting) and longer.chain == plan.chain + [rest[1]]
-  claim longer.can_win_by(rest[1..])
-
-  // If it came back to its first word, there'd be a shorter way.
-  prove every i in 2..rest.size { rest[i] != rest[1] } by {
-    prove if rest[i] == rest[1] { plan.can_win_by(rest[..1] + rest[i..]) }
-  }
-}
-
-// Once a hinted word is added, every step would carry, and there's another hint unless the plan is
-// at the goal. A plan can only grow so far, so hints alone finish it.
-pub proof fn a_hint_leads_to_another(plan: Plan, word: Word, longer: Plan) {
-  require plan.best_word() returns _ and plan.best_word() == word
-  require identical(longer.sitting, plan.sitting) and longer.chain == plan.chain + [word]
-  claim longer.would_carry()
-  claim longer.reaches_goal() or (longer.best_word() is not none and longer.can_grow())
-
-  prove every rest: List<Word> {
-    if plan.is_best_way_on(rest) and rest.get(1) == word { longer.can_win_by(rest[1..]) }
-  } by {
-    the_rest_is_a_way_on(plan, rest, longer)
-  }
-}
-
-// A plan that would carry all the way to the goal wins when it's put. Its first vote either wins,
-// or lets it go on with the rest, which is a plan of the same kind.
-pub proof fn a_sound_plan_wins(plan: Plan, later: Sitting) {
-  require plan.chain.size > 0 and plan.would_carry() and plan.reaches_goal()
-  require identical(later.session, plan.sitting.session)
-  require later.motions
-    == plan.sitting.motions + [Motion { law: plan.sitting.law(), word: plan.chain[0] }]
-  claim if plan.chain.size == 1 { later.outcome() == :won }
-  claim if plan.chain.size > 1 and plan.after_motion(later) returns rest {
-    rest.chain == plan.chain[1..]
-      and rest.would_carry()
-      and rest.reaches_goal()
-      and rest.goes_on_after(Motion { law: plan.sitting.law(), word: plan.chain[0] })
-  }
-
-  carrying_leaves_the_rest(plan, later)
-  prove is_winning_chain(later.session.house, plan.chain, later.law(), later.session.goal)
-  prove later.was_winnable_at(later.motions.size)
-}
-
-// Whether the plan is the beginning of `whole`, which is a shortest win from the law.
-spec fn Plan.begins(self, whole: [Word]) -> Bool {
-  is_shortest_chain(@sitting.session.house, whole, @sitting.law(), @sitting.session.goal)
-    and whole.size - 1 <= @sitting.motions_left()
-    and @chain.size < whole.size
-    and every i, word in @chain { whole[i + 1] == word }
-}
-
-// A plan that begins a shortest win gets a hint, and still begins one once that's added.
-proof fn a_hint_loses_no_ground(plan: Plan, whole: [Word]) {
-  require plan.begins(whole) and not plan.reaches_goal()
-  claim plan.best_word() is some(word)
-    and any next: List<Word> { plan.begins(next) and next.get(plan.chain.size + 1) == word }
-
-  (house, law, goal) = (plan.sitting.session.house, plan.sitting.law(), plan.sitting.session.goal)
-  size = plan.chain.size
-  session.no_word_twice(house, whole, law, goal)
-  prove plan.can_win_by(whole[size..])
-  word = plan.best_word() else return
-  prove every rest: List<Word> {
-    if plan.can_win_by(rest) and rest.get(1) == word and rest.size <= whole.size - size {
-      plan.begins(whole[..size] + rest) and (whole[..size] + rest).get(size + 1) == word
-    }
-  } by {
-    // The hint's way on is no longer than the rest of `whole`, so it can take its place.
-    session.splice(house, whole, size, rest, law, goal)
-  }
-}
-
-// Whether `stages` begins with a fresh session's empty plan, and each adds the hint for the last.
-spec fn follows_hints(stages: [Plan]) -> Bool {
-  stages.size > 0
-    and stages[0].chain.is_empty()
-    and stages[0].sitting.motions.is_empty()
-    and every i in 1..stages.size {
-      identical(stages[i].sitting, stages[i - 1].sitting)
-        and stages[i - 1].best_word() returns _
-        and stages[i - 1].best_word() is some(word)
-        and stages[i].chain == stages[i - 1].chain + [word]
-    }
-}
-
-proof fn hints_begin_a_shortest_win(stages: [Plan], count: Int) {
-  require follows_hints(stages) and 0 <= count < stages.size
-  claim identical(stages[count].sitting, stages[0].sitting)
-  claim any whole: List<Word> { stages[count].begins(whole) }
-
-  if count == 0 { return }
-
-  hints_begin_a_shortest_win(stages, count - 1)
-  before = stages[count - 1]
-  word = before.best_word() else return
-  prove every whole: List<Word> {
-    if before.begins(whole) {
-      any next: List<Word> {
-        before.begins(next) and next.get(before.chain.size + 1) == word
-      }
-    }
-  } by {
-    a_hint_loses_no_ground(before, whole)
-  }
-}
-
-// A fresh session's plan that's built from hints alone, until there are no more, carries all the
-// way to the goal in the fewest motions.
-pub proof fn hints_alone_plan_a_swift_win(stages: [Plan], plan: Plan) {
-  require follows_hints(stages) and identical(plan, stages[stages.size - 1])
-  require plan.best_word() returns _ and plan.best_word() is none
-
-  spec fresh = stages[0].sitting.session
-  claim plan.chain.size == fresh.fewest_motions() and plan.last_word() == fresh.goal
-  claim every i, word in plan.chain {
-    fresh.house.carries(word_before(plan.sitting, plan.chain, i), word)
-  }
-
-  hints_begin_a_shortest_win(stages, stages.size - 1)
-  prove every whole: List<Word> {
-    if plan.begins(whole) { plan.reaches_goal() }
-  } by {
-    a_hint_loses_no_ground(plan, whole)
-  }
-
-  prove every whole: List<Word> {
-    if plan.begins(whole) { whole.size == plan.chain.size + 1 }
-  } by {
-    session.no_word_twice(fresh.house, whole, fresh.start, fresh.goal)
-  }
 }
