@@ -73,16 +73,25 @@ view Papers(play: game) {
   <div class="papers">
     <div class="tools" class.pinned={play.is_planning}>
       <button
+        id="plan"
         aria-pressed={play.is_planning}
         disabled={play.sitting.outcome() != :undecided or play.is_busy}
         on.click={play.toggle_planning()}
       >
         "Plan"
       </button>
-      <button disabled={not play.can_take_hint or play.is_busy} on.click={play.give_hint()}>
+      <button
+        id="hint"
+        disabled={not play.can_take_hint or play.is_busy}
+        on.click={play.give_hint()}
+      >
         "Hint"
       </button>
-      <button disabled={not play.has_begun or play.is_busy} on.click={play.take_back()}>
+      <button
+        id="take-back"
+        disabled={not play.has_begun or play.is_busy}
+        on.click={play.take_back()}
+      >
         "Take back"
       </button>
       <button disabled={not play.can_start_again} on.click={play.start_again()}>

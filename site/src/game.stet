@@ -65,8 +65,7 @@ pub helper game(number: docket.Number) {
   pub fn toggle_planning() {
     @wants_to_plan = not @is_planning
     drop_business()
-    sight.show_plan_button()
-    if @is_planning { sight.make_room_to_plan(with_plan: @plan.obstacle() == :dead_end) }
+    sight.after_toggling_planning(@plan, @is_planning)
   }
 
   pub fn add_to_plan() {
@@ -74,33 +73,14 @@ pub helper game(number: docket.Number) {
     current = copy @session
     @saved.change(it => it.add_to_plan(current, step))
     clear_business()
-
-    match @plan.obstacle() {
-      some(:at_goal | :full) => {
-        // On a phone, this brings a finished plan and its button back into sight.
-        Window.focus("slate")
-        sight.show_plan(above_all: :put_button)
-      }
-      some(:dead_end) => {
-        Window.focus("slate")
-        sight.show_plan(above_all: :planned_words)
-      }
-      none => {
-        Window.focus("desk")
-        sight.show_first_row()
-      }
-    }
+    sight.after_adding(@plan)
   }
 
   pub fn strike_after(word: Word) {
     current = copy @session
     @saved.change(it => it.strike_after(current, word))
-    if @is_planning {
-      clear_business()
-    } else if @plan.chain.is_empty() {
-      // The plan has gone from the page, and so has the button that had the focus.
-      Window.focus("desk")
-    }
+    if @is_planning { clear_business() }
+    sight.after_striking(@plan, @is_planning)
   }
 
   pub action call_vote() {
@@ -115,9 +95,7 @@ pub helper game(number: docket.Number) {
     herald.sound(call_after(motion))
     if @is_putting and @plan.goes_on_after(motion) { return }
     stop_putting()
-
-    // The button that had the focus is now gone or disabled.
-    Window.focus(if @sitting.outcome() == :undecided { "desk" } else { "speaker" })
+    sight.after_voting(@sitting.outcome())
   }
 
   pub fn put_plan() {
@@ -167,11 +145,9 @@ pub helper game(number: docket.Number) {
       weigh(word)
     } else {
       @business = :stumped
-
-      // The Speaker will send the player back to the plan, which a phone may have scrolled past.
-      sight.show_plan_clear_of(:hint_button)
     }
 
+    sight.after_hint(@scene)
     @saved.change(it => it.take_hint())
   }
 
@@ -179,7 +155,7 @@ pub helper game(number: docket.Number) {
     drop_business()
     current = copy @session
     @saved.change(it => it.take_back(current))
-    if @is_planning and @plan.obstacle() == :dead_end { sight.show_plan_clear_of(:take_back_button) }
+    sight.after_taking_back(@plan, @is_planning)
   }
 
   // Goes back to the latest point from which the goal could still be reached.
