@@ -1,7 +1,10 @@
-/* The page is as wide as it can be while the field and the Speaker still fit in the window. */
+/* The page is as wide as it can be while the field and the Speaker still fit in the window. The
+   masthead, the Speaker and the margins take 176px of its height, and the papers and the gaps 474px
+   of its width. It stops shrinking at 1040px, where the field is 406px tall. `field_alongside` in
+   viewport.stet and the floor's top in chamber.css are both worked out from that. */
 .page {
   --gutter: 18px;
-  max-width: max(1040px, (100dvh - 176px) * 960 / 688 + 474px);
+  max-width: max(1040px, (100dvh - 176px) * var(--field-wide) / var(--field-tall) + 474px);
   margin-inline: auto;
   padding: 0 var(--gutter) 14px;
   background: none;
@@ -15,6 +18,7 @@ h1 i { color: var(--madder); font-weight: 400 }
 nav { display: flex }
 .notice { margin: 0 0 8px; border-radius: var(--radius); background: var(--madder); color: var(--paper); text-align: center }
 
+/* A narrow window, as in chamber.css and viewport.stet. */
 @media (max-width: 940px) {
   .page { --gutter: 8px; max-width: 680px; padding-block: 6px 0 }
   .masthead { justify-content: center }

@@ -1,7 +1,8 @@
 .chamber { display: grid; grid-template-columns: minmax(0, 1fr) 420px; gap: 18px; align-items: start }
 
 /* The banners stay in sight beside a long list of words. A window that's too short for the whole
-   floor, which is then 502px tall at most, loses the top of it and keeps the Speaker. */
+   floor loses the top of it and keeps the Speaker. The floor is then 502px tall at most, which is
+   the 406px that app.css leaves for the field, and the Speaker's 96px. */
 .floor { position: sticky; top: min(8px, 100dvh - 502px); box-shadow: 0 4px 18px #54402f40 }
 
 /* The papers are one layer, which passes behind whatever sticks to the window's edges. */
@@ -27,11 +28,16 @@
 .tools button { flex: auto; padding-inline: 8px }
 .tools [aria-pressed="true"] { border-color: var(--woad); background: var(--woad); color: var(--paper) }
 
+/* A narrow window, as in app.css and viewport.stet. */
 @media (max-width: 940px) {
   .chamber { display: flex; flex-direction: column; align-items: stretch; gap: 10px }
   .floor { display: contents }
   .tapestry, .speaker { margin-inline: calc(-1 * var(--gutter)) }
   .speaker { position: sticky; bottom: 0; z-index: 1; order: 1; gap: 8px; padding: 8px 10px; font-size: 0.85rem }
+
+  /* This keeps whatever has the focus clear of the Speaker. The Speaker's own focus needs no room,
+     and would scroll the page to find some. */
+  :global(html:not(:has(.speaker:focus-within))) { scroll-padding-bottom: 140px }
 }
 
 @media (max-width: 500px) {
@@ -48,9 +54,17 @@
   .speaker .primary { width: 5.25rem; padding: 2px 4px; font-size: 0.95rem; line-height: 1.1; white-space: normal }
 }
 
+/* A phone, as in viewport.stet. README.md gives these sizes too. */
 @media (max-width: 500px) and (min-height: 620px), (max-width: 430px) and (min-height: 550px) {
+  /* The field is as wide as the window. */
+  :global(html) { --field-height: calc(100vw * var(--field-tall) / var(--field-wide)) }
   .tapestry { position: sticky; top: 0; z-index: 1 }
 
   /* Planning scrolls down to the words, and Plan and Hint stay in reach under the field. */
-  .pinned { position: sticky; top: calc(100vw * 688 / 960); z-index: 1; margin-block: -4px; padding-block: 4px; background: #f8f1de }
+  .pinned { position: sticky; top: var(--field-height); z-index: 1; margin-block: -4px; padding-block: 4px; background: var(--wool) }
+
+  /* These keep whatever has the focus clear of the field, by a gap of about 9px, and of the row of
+     buttons when that's pinned under it. */
+  :global(html) { --below-field: calc(var(--field-height) + 7vw / 3); scroll-padding-top: var(--below-field) }
+  :global(html:has(.tools.pinned)) { scroll-padding-top: calc(var(--below-field) + 40px) }
 }

@@ -1,5 +1,6 @@
 // The tapestry that the riders are sewn on.
 
+// style.css repeats these, as --field-wide and --field-tall.
 pub const width = 960
 pub const height = 688
 

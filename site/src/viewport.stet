@@ -3,14 +3,18 @@
 import browser
 import page
 
-// In these windows chamber.css sticks the Speaker to the bottom, over the papers.
+// In these windows the Speaker sticks to the bottom, over the papers. chamber.css and app.css have
+// the same query.
 const narrow_window = "(max-width: 940px)"
 
-// In these it also pins the field to the top, so a scroll keeps the banners in sight.
+// In these the field is also pinned to the top, so a scroll keeps the banners in sight. chamber.css
+// has the same query, and README.md gives its sizes.
 const phone =
   "(max-width: 500px) and (min-height: 620px), (max-width: 430px) and (min-height: 550px)"
 
-// In these the whole field stays in sight beside the papers.
+// These are all the windows that aren't narrow, and that are tall enough to keep the whole field in
+// sight beside the papers. app.css shrinks the field to fit, but not below 406 pixels, and the rest
+// of the page needs another 176.
 const field_alongside = "(min-width: 941px) and (min-height: 582px)"
 
 // This leaves room for the ring round a focused button.

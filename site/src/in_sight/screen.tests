@@ -31,7 +31,7 @@ pub fn reload_with_plan(planned: Str, width: Int = 390, height: Int = 700) -> Sc
   window
 }
 
-// These sizes are from README.md.
+// These sizes are from README.md, and not from viewport.stet or chamber.css, which they check.
 pub fn Screen.is_phone(self) -> Bool {
   (@width <= 500 and @height >= 620) or (@width <= 430 and @height >= 550)
 }
