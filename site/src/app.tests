@@ -1,8 +1,29 @@
 // Tests of the whole page. Those of what's scrolled into sight are in in_sight/.
-import test_tabs { BrowserTab, css, open_tab }
-import ./steps { add, vote_by_hand, work_to_play }
+import test_tabs { BrowserTab, css, open_tab, wait }
+import ./steps { add, allowance, awards, headline, text_of, vote_by_hand, work_to_play }
 
 with test_tabs
+
+test "the short game in README.md goes just as it's shown" {
+  tab = open_tab("/?session=2")
+  expect text_of(tab, ".aim") == "The law reads LEAD. You want GOLD."
+  expect allowance(tab) == "6 motions left"
+  for (pressed, said) in [
+    ("Why not just ask for GOLD?", "Straight from LEAD to GOLD? Defeated, 0–9."),
+    ("LOAD", "Shall LEAD become LOAD?"),
+    ("Call the vote", "Carried, 5–4. The law now reads LOAD."),
+    ("GOAD", "Shall LOAD become GOAD?"),
+    ("Call the vote", "Carried, 5–4. The law now reads GOAD."),
+    ("GOLD", "Shall GOAD become GOLD?"),
+    ("Call the vote", "Carried, 5–4. The law now reads GOLD."),
+  ] {
+    tab.click(pressed)
+    wait(2s)
+    expect headline(tab) == said
+  }
+
+  expect allowance(tab) == "3 motions left" and awards(tab) == "Enacted Swift Unaided"
+}
 
 test "the page fits a small phone from the first screen to the last" {
   tab = open_tab("/")
